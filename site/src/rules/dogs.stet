@@ -1,0 +1,55 @@
+// A dog, and how it comes by its genes.
+import random { Rng }
+import ./traits { Level, Trait, Traits, express, top_level }
+
+pub const dogs_per_generation = 24
+
+// A dog's number within its generation, in order of birth.
+pub type Entry = Int where 0 <= it < dogs_per_generation
+
+pub data DogId { generation: Size, entry: Entry }
+pub data Parents { sire: DogId, dam: DogId }
+
+pub fn DogId.is_male(self) -> Bool { @entry % 2 == 0 }
+
+// Only the foundation stock has no parents on record.
+pub type Dog {
+  pub readonly key id: DogId,
+  pub readonly parents: Parents?,
+  pub readonly genes: Traits,
+  pub readonly body: Traits,
+}
+
+// A farm dog, such as the club began with. These vary twice as much as a litter does.
+pub fn founder(entry: Entry, edit rng: Rng) -> Dog {
+  claim result.id == DogId { generation: 0, entry } and result.parents is none
+
+  genes = Traits.from(trait => varied(trait.ordinary, 2 * trait.spread, edit rng))
+  Dog { id: DogId { generation: 0, entry }, parents: none, genes, body: express(genes) }
+}
+
+pub fn puppy(id: DogId, sire: Dog, dam: Dog, edit rng: Rng) -> Dog {
+  claim result.id == id and is_puppy_of(result, sire, dam)
+
+  genes = Traits.from(trait => varied(average_gene(sire, dam, trait), trait.spread, edit rng))
+  Dog { id, parents: Parents { sire: sire.id, dam: dam.id }, genes, body: express(genes) }
+}
+
+// The record names these two as the parents, and the genes bear it out.
+pub spec fn is_puppy_of(dog: Dog, sire: Dog, dam: Dog) -> Bool {
+  dog.parents == Parents { sire: sire.id, dam: dam.id } and every trait: Trait {
+    average = (sire.genes.level(trait) + dam.genes.level(trait)) / 2
+    average - trait.spread <= dog.genes.level(trait) <= average + trait.spread
+  }
+}
+
+fn average_gene(sire: Dog, dam: Dog, trait: Trait) -> Level {
+  (sire.genes.level(trait) + dam.genes.level(trait)) / 2
+}
+
+fn varied(level: Level, spread: Int, edit rng: Rng) -> Level {
+  require 0 <= spread <= 2 * top_level
+  claim level - spread <= result <= level + spread
+
+  (level + rng.between(-spread, spread)).clamp(0, top_level)
+}

@@ -1,0 +1,95 @@
+// One generation of the breed: the show at which it's judged, and the puppies that follow.
+import random { Rng }
+import ./dogs { Dog, DogId, dogs_per_generation, founder, is_puppy_of, puppy }
+import ./phrases { mark }
+import ./standard { Standard }
+
+// Breeders use only the best few of each sex, and the better placed they are, the more often.
+pub const stud_count = 4
+
+const stud_tickets = [0, 0, 0, 0, 1, 1, 1, 2, 2, 3]
+
+// `standard` is the one that was in force at this generation's show.
+pub type Generation {
+  pub readonly number: Size,
+  pub readonly standard: Standard,
+  pub readonly dogs: List<Dog>,
+}
+  claim @dogs.size == dogs_per_generation
+  claim every entry, dog in @dogs { dog.id.generation == @number and dog.id.entry == entry }
+
+pub fn Generation.founders(standard: Standard, edit rng: Rng) -> Generation {
+  claim result.number == 0 and result.standard == standard
+
+  var dogs = List<Dog>()
+  for entry in 0..dogs_per_generation { dogs.push(founder(entry, edit rng)) }
+  Generation { number: 0, standard, dogs }
+}
+
+pub fn Generation.points(self, dog: Dog) -> Int { @standard.points(dog.body) }
+
+// All the dogs, best first. Those with equal points stand in order of birth.
+pub fn Generation.ranking(self) -> List<Dog> {
+  claim is_permutation(result, @dogs)
+  claim every later in 0..result.size {
+    every earlier in 0..later { @stands_before(result[earlier], result[later]) }
+  }
+
+  @dogs.sorted_by(dog => (-@points(dog), dog.id.entry))
+}
+
+// This spells the marks out, so that it depends on nothing but the clauses.
+spec fn Generation.stands_before(self, one: Dog, other: Dog) -> Bool {
+  ours = @standard.clauses.sum(phrase => mark(phrase, one.body))
+  theirs = @standard.clauses.sum(phrase => mark(phrase, other.body))
+  ours > theirs or (ours == theirs and one.id.entry <= other.id.entry)
+}
+
+pub fn Generation.champion(self) -> Dog {
+  claim @dogs.has(result)
+  claim every dog in @dogs { @points(dog) <= @points(result) }
+
+  @ranking()[0]
+}
+
+// Dogs with equal points share a place.
+pub fn Generation.place(self, dog: Dog) -> Int {
+  1 + @dogs.count(other => @points(other) > @points(dog))
+}
+
+// The next generation, which will be judged by `standard`. Its parents were chosen at this show.
+pub fn Generation.bred(self, standard: Standard, edit rng: Rng) -> Generation {
+  claim result.number == @number + 1 and result.standard == standard
+  claim descends_from(result, self)
+
+  ranking = @ranking()
+  sires = ranking.filter(dog => dog.id.is_male())
+  dams = ranking.filter(dog => not dog.id.is_male())
+  number = @number + 1
+  var dogs = List<Dog>()
+  for entry in 0..dogs_per_generation {
+    sire = choose_stud(sires, edit rng)
+    dam = choose_stud(dams, edit rng)
+    dogs.push(puppy(DogId { generation: number, entry }, sire, dam, edit rng))
+  }
+
+  Generation { number, standard, dogs }
+}
+
+fn choose_stud(best_first: [Dog], edit rng: Rng) -> Dog {
+  claim best_first.has(result)
+
+  best_first[stud_tickets[rng.below(stud_tickets.size)]]
+}
+
+// Every dog of the later generation is the puppy of a male and a female of the earlier one.
+pub spec fn descends_from(later: Generation, earlier: Generation) -> Bool {
+  every dog in later.dogs { has_parents_in(dog, earlier) }
+}
+
+spec fn has_parents_in(dog: Dog, earlier: Generation) -> Bool {
+  parents = dog.parents else return false
+  parents.sire.is_male()
+    and not parents.dam.is_male()
+    and is_puppy_of(dog, earlier.dogs[parents.sire.entry], earlier.dogs[parents.dam.entry])
+}
