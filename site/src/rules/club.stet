@@ -1,0 +1,42 @@
+// All that the player has decided. This is what's saved, since the stud book follows from it.
+import json { Json }
+import ./standard { Amendment, Standard }
+import ./studbook { Studbook, top_floor }
+
+pub const max_name_length = 30
+
+pub type BreedName = Text where 1 <= it.char_count() <= max_name_length
+
+// One trip between floors, and the amendment that was made before it.
+pub data Ride { amendment: Amendment? = none }
+pub Ride is Json
+
+pub data Club { breed: BreedName, seed: u32, standard: Standard, rides: List<Ride> = [] }
+pub Club is Json
+
+// This is none for a record that no player could have made.
+pub fn Club.studbook(self) -> Studbook? {
+  if @rides.size > top_floor { return none }
+  replay(@seed, @standard, @rides)
+}
+
+// The same club, had its founder never changed a word.
+pub fn Club.unamended(self) -> Club { Club { ..self, rides: @rides.map(_ => Ride {}) } }
+
+fn replay(seed: u32, standard: Standard, rides: [Ride]) -> Studbook? {
+  decreases rides.size
+
+  last = rides.last() else return Studbook(seed, standard)
+  var book = try replay(seed, standard, rides[..rides.size - 1])
+  if book.ride(last.amendment) { book } else { none }
+}
+
+// The page works the stud book out afresh after each ride, and still no amendment can alter an
+// earlier generation.
+pub proof fn history_stands(seed: u32, standard: Standard, rides: [Ride]) {
+  require rides.size > 0
+  claim if replay(seed, standard, rides) is some(after) {
+    replay(seed, standard, rides[..rides.size - 1]) is some(before)
+      and after.generations.starts_with(before.generations)
+  }
+}
