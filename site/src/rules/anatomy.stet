@@ -31,7 +31,7 @@ pub fn measure(body: Traits, part: Part) -> Int {
 
   match part {
     :muzzle => scaled(body, :muzzle, 8, 220)
-    :skull => scaled(body, :skull, 115, 235)
+    :skull => scaled(body, :skull, 100, 300)
     :fold => scaled(body, :skin, 3, 63)
     :ear => scaled(body, :ears, 50, 430)
     :ear_drop => if has_pricked_ears(body) { 0 } else { scaled(body, :ears, 50, 430) }

@@ -2,7 +2,7 @@ import ./traits { ordinary }
 
 test "an ordinary dog's measurements" {
   parts: List<Part> = [:muzzle, :skull, :legs, :chest, :shoulder, :hip, :back]
-  expect parts.map(part => measure(ordinary(), part)) == [109, 157, 280, 208, 488, 463, 534]
+  expect parts.map(part => measure(ordinary(), part)) == [109, 170, 280, 208, 488, 463, 534]
 }
 
 test "a smaller dog is smaller all over, but the stairs stay the same" {

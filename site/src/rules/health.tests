@@ -6,14 +6,14 @@ test "an ordinary dog is sound" { expect examine(ordinary()).is_empty() }
 
 test "a flat face is reported with the muzzle and the skull that caused it" {
   pug = ordinary().changing(:muzzle, 100)
-  expect examine(pug) == [Trouble { ailment: :flat_face, part: 29, whole: 157, percent: 18 }]
-  expect worst_strain(pug, :breathing) == 550 and worst_strain(pug, :walking) == 0
+  expect examine(pug) == [Trouble { ailment: :flat_face, part: 29, whole: 170, percent: 17 }]
+  expect worst_strain(pug, :breathing) == 575 and worst_strain(pug, :walking) == 0
 }
 
 test "a proportion that's exactly at its limit is sound" {
-  expect proportion(ordinary().changing(:muzzle, 260), :flat_face) == 40
-  expect ailments(ordinary().changing(:muzzle, 260)) == []
-  expect ailments(ordinary().changing(:muzzle, 259)) == [:flat_face]
+  expect proportion(ordinary().changing(:muzzle, 284), :flat_face) == 40
+  expect ailments(ordinary().changing(:muzzle, 284)) == []
+  expect ailments(ordinary().changing(:muzzle, 283)) == [:flat_face]
 }
 
 test "each exaggeration brings the ailments that one would expect" {
@@ -25,7 +25,7 @@ test "each exaggeration brings the ailments that one would expect" {
   expect ailments(dog.changing(:legs, 250).changing(:chest, 900)) == [:low_belly]
   expect ailments(dog.changing(:legs, 1000)) == [:stilts]
   expect ailments(dog.changing(:slope, 800)) == [:low_hips]
-  expect ailments(dog.changing(:skull, 900).changing(:back, 200)) == [:top_heavy]
+  expect ailments(dog.changing(:skull, 700).changing(:back, 200)) == [:top_heavy]
   expect ailments(dog.changing(:ears, 1000)) == [:ears_underfoot]
   expect ailments(dog.changing(:coat, 800)) == [:coat_underfoot]
   expect ailments(dog.changing(:size, 0)) == [:too_small]

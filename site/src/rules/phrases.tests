@@ -42,7 +42,7 @@ test "the vet's phrases give an ordinary dog full marks" (phrase: Phrase) {
 test "the vet's phrases each mind their own business" {
   pug = ordinary().changing(:muzzle, 100)
   giraffe = ordinary().changing(:legs, 1000)
-  expect mark(:easy_breath, pug) == 615 and mark(:sound_gait, pug) == full_marks
+  expect mark(:easy_breath, pug) == 607 and mark(:sound_gait, pug) == full_marks
   expect mark(:sound_gait, giraffe) == 768 and mark(:easy_breath, giraffe) == full_marks
   expect mark(:no_excess, pug) == 937
 }
