@@ -1,4 +1,7 @@
 @import "stet/look";
+@import "./styles/building.css";
 @import "./styles/dog.css";
+@import "./styles/standard.css";
+@import "./styles/lobby.css";
 
-@palette { color: #1f4d3f; gray: warm }
+@palette { color: #1f5443; gray: warm }

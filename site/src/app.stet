@@ -1,14 +1,16 @@
-import random
 import ./art/figure { Likeness }
-import ./rules/dogs { founder }
-
-var dog = any_founder()
-
-fn any_founder() -> dogs.Dog {
-  var rng = random.new(Random.below(1 << 32))
-  founder(0, edit rng)
-}
+import ./state
+import ./views/lobby { Lobby }
 
 view Page() {
-  <main class="flow narrow"><Likeness dog={@dog}/></main>
+  <div class="building light">
+    if state.club is some(club) and state.book is some(book) {
+      <main class="flow narrow">
+        <h1>{club.breed}</h1>
+        <Likeness dog={book.at(0).champion()}/>
+      </main>
+    } else {
+      <Lobby on.found={state.save(value)}/>
+    }
+  </div>
 }

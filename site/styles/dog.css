@@ -26,3 +26,16 @@
 
 .ball { fill: #d9e04a; stroke: #33211a; stroke-width: 7; }
 .likeness { display: block; width: 100%; }
+
+/* Dogs in a scene are alive, and those in a likeness hold still. */
+@media (prefers-reduced-motion: no-preference) {
+  svg:not(.likeness) .dog {
+    .tail { animation: wag 0.32s ease-in-out infinite alternate; }
+    .eye { animation: blink 4.6s infinite; }
+    .panting { animation: pant 0.2s ease-in-out infinite alternate; }
+  }
+}
+
+@keyframes wag { from { rotate: -9deg; } to { rotate: 10deg; } }
+@keyframes blink { 0%, 95%, 100% { scale: 1 1; } 97.5% { scale: 1 0.1; } }
+@keyframes pant { to { translate: 0 5px; } }

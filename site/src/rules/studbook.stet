@@ -1,6 +1,6 @@
 // The whole record of a breed, which only ever grows.
 import random { Rng }
-import ./dogs { Dog, DogId }
+import ./dogs { Dog, DogId, dogs_per_generation, founder }
 import ./generations { Generation, descends_from }
 import ./standard { Amendment, Standard, is_amended_by }
 
@@ -36,6 +36,12 @@ pub fn Studbook.new(seed: u32, standard: Standard) -> Studbook {
   var rng = random.new(seed)
   founders = Generation.founders(standard, edit rng)
   Studbook { generations: [founders], floor: 0, rng }
+}
+
+// The dogs that a club with this seed begins with, whatever its standard.
+pub fn foundation_stock(seed: u32) -> List<Dog> {
+  var rng = random.new(seed)
+  List.filled_by(dogs_per_generation, entry => founder(entry, edit rng))
 }
 
 // The standard as it stands now.

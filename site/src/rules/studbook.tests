@@ -30,6 +30,10 @@ test "the foundation stock is sound" (seed: u32) {
   expect book_of(classic, [], seed: seed).at(0).dogs.all(dog => examine(dog.body).is_empty())
 }
 
+test "the dogs in the lobby are the ones that the stud book begins with" (seed: u32) {
+  expect foundation_stock(seed) == book_of(classic, [], seed: seed).at(0).dogs
+}
+
 test "a century of shorter noses drags the eyes and the skin along" {
   seed = each(1..4)
   last = century_of([:shorter_nose], seed: u32(seed)).at(5)
