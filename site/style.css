@@ -3,5 +3,7 @@
 @import "./styles/dog.css";
 @import "./styles/standard.css";
 @import "./styles/lobby.css";
+@import "./styles/elevator.css";
+@import "./styles/landing.css";
 
 @palette { color: #1f5443; gray: warm }

@@ -1,16 +1,18 @@
-import ./art/figure { Likeness }
+import widgets/dialog
+import ./elevator
 import ./state
+import ./views/landing { Landing }
 import ./views/lobby { Lobby }
+import ./views/ride { Ride }
 
 view Page() {
-  <div class="building light">
+  <div id="top" class="building light">
     if state.club is some(club) and state.book is some(book) {
-      <main class="flow narrow">
-        <h1>{club.breed}</h1>
-        <Likeness dog={book.at(0).champion()}/>
-      </main>
+      <Landing key={club.seed} club={club} book={book}/>
     } else {
-      <Lobby on.found={state.save(value)}/>
+      <Lobby on.found={elevator.ascend(value.after_ride(none))}/>
     }
+    if elevator.journey is some(journey) { <Ride journey={journey}/> }
+    <dialog.ConfirmDialog/>
   </div>
 }

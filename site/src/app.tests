@@ -1,47 +1,79 @@
-import test_tabs { css, open_tab }
+import test_tabs { css, open_tab, wait }
+import ./rules/helpers { classic, club_of }
+import ./visits { current_year, open_club, ride_to }
 
 with test_tabs
 
-const sign = "Sign it, and step into the elevator"
-
-test "a standard needs a clause, and lists its clauses in the order they were chosen" {
+test "signing the standard starts a ride past each champion, to 1945" {
   tab = open_tab("/")
-  expect tab.is_disabled(sign) and tab.count(css(".dog")) == 3
-  tab.click("a level back")
   tab.click("a shorter nose")
-  tab.click("a merry tail")
-  expect tab.texts(css(".draft .words")) == ["a level back", "a shorter nose", "a merry tail"]
-  tab.click("Remove a shorter nose")
-  tab.click(css(".phrase", text: "a merry tail"))
-  expect tab.texts(css(".draft .words")) == ["a level back"] and not tab.is_disabled(sign)
+  tab.click("Sign it, and step into the elevator")
+  expect tab.texts(css(".passing")) == ["Champion of 1925"]
+  wait(700ms + 5 * 300ms + 100ms)
+  expect tab.texts(css(".passing")) == ["Champion of 1935"]
+  wait(3s)
+  expect tab.count(css(".elevator")) == 0 and current_year(tab) == "1945"
 }
 
-test "a sixth clause has to wait for room" {
-  tab = open_tab("/")
-  for words in [
-    "a level back", "a shorter nose", "a merry tail", "a rich color", "a sturdy build",
-  ] {
-    tab.click(words)
+test "the century ends at 2025" {
+  tab = open_club(club_of(classic, [none]))
+  for year in [1965, 1985, 2005, 2025] {
+    expect tab.is_disabled("{year}")
+    ride_to(tab, year)
+    expect current_year(tab) == "{year}"
   }
 
-  expect tab.is_disabled("a compact body")
-  expect tab.is_visible("The standard is full. Remove a clause to make room.")
-  tab.click("Remove a rich color")
-  expect not tab.is_disabled("a compact body")
+  expect not tab.has_text(css("main"), "Ride up")
 }
 
-test "a surprise is three clauses, however often it's asked for" {
-  tab = open_tab("/")
-  tab.click("Surprise me")
-  tab.click("Surprise me")
-  expect tab.count(css(".draft .words")) == 3
+test "a ride can be cut short, by the button or by Escape, and still goes one floor" {
+  tab = open_club(club_of(classic, [none]))
+  tab.click("Ride up to 1965")
+  tab.click("Skip ahead")
+  wait(1500ms)
+  expect tab.count(css(".elevator")) == 0 and current_year(tab) == "1965"
+  tab.click("Ride up to 1985")
+  tab.press("escape")
+  wait(1500ms)
+  expect tab.count(css(".elevator")) == 0 and current_year(tab) == "1985"
 }
 
-test "a club keeps its name after a reload" {
-  tab = open_tab("/")
-  tab.type("Name of the breed", "  Sofa Hound ")
-  tab.click("a level back")
-  tab.click(sign)
+test "a reload in the middle of a ride comes out at the next floor" {
+  tab = open_club(club_of(classic, [none]))
+  tab.click("Ride up to 1965")
+  wait(2s)
   tab.reload()
-  expect tab.texts(css("h1")) == ["Sofa Hound"]
+  expect current_year(tab) == "1965"
+}
+
+test "two tabs that set off together go up one floor between them" {
+  first = open_club(club_of(classic, [none]))
+  second = open_tab("/")
+  first.click("Ride up to 1965")
+  wait(200ms)
+  second.click("Ride up to 1965")
+  wait(5s)
+  expect current_year(first) == "1965" and current_year(second) == "1965"
+}
+
+test "the elevator still goes up when nothing can be saved" {
+  tab = open_club(club_of(classic, [none]))
+  tab.set_storage_full(true)
+  ride_to(tab, 1965)
+  expect current_year(tab) == "1965"
+}
+
+test "starting over asks first" {
+  tab = open_club(club_of(classic, [none]))
+  tab.click("New breed")
+  tab.click("Cancel")
+  expect tab.texts(css("h1")) == ["Test Hound"]
+  tab.click("New breed")
+  tab.click("Start over")
+  expect tab.texts(css("h1")) == ["The Breed Standard"]
+}
+
+test "a saved record that no player could have made opens the lobby" {
+  tab = open_club(club_of(classic, [:strike(:merry_tail)]))
+  expect tab.texts(css("h1")) == ["The Breed Standard"]
 }

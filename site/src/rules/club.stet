@@ -20,6 +20,10 @@ pub fn Club.studbook(self) -> Studbook? {
   replay(@seed, @standard, @rides)
 }
 
+pub fn Club.after_ride(self, amendment: Amendment?) -> Club {
+  Club { ..self, rides: @rides + [Ride { amendment }] }
+}
+
 // The same club, had its founder never changed a word.
 pub fn Club.unamended(self) -> Club { Club { ..self, rides: @rides.map(_ => Ride {}) } }
 

@@ -1,0 +1,63 @@
+// Which floor the player is on, and the ride from one to the next.
+import ./rules/club { Club }
+import ./rules/dogs { Dog }
+import ./rules/studbook { Floor, generations_per_ride }
+import ./state
+
+// These match the animations in elevator.css.
+const door_time = 700ms
+const generation_time = 300ms
+
+pub type Doors = closing | shut | opening
+
+// `champions` are those of the years that go by, and `passing` is the one at the window.
+pub data Journey { champions: List<Dog>, passing: Size = 0, doors: Doors = :closing }
+
+pub var journey: Journey? = none
+var is_hurried = false
+
+// An earlier floor that the player has gone back to look at.
+var revisited: Floor? = none
+
+pub live highest: Floor = state.book?.floor else 0
+pub live floor: Floor = min(@revisited else @highest, @highest)
+
+pub fn visit(chosen: Floor) {
+  @revisited = if chosen < @highest { chosen } else { none }
+}
+
+pub fn hurry() { @is_hurried = true }
+
+// Rides up to the last floor in this club's record. The record is saved once the doors have shut,
+// so that the new floor is first seen when they open.
+pub action ascend(arriving: Club) {
+  skip if running
+
+  book = arriving.studbook() else return
+  departing = state.club
+  champions = book.generations.last_items(generations_per_ride + 1).map(it => it.champion())
+  @journey = Journey { champions }
+  @is_hurried = false
+  await sleep(door_time)
+
+  // If another tab has ridden in the meantime, its history stands.
+  if state.club == departing {
+    state.save(arriving)
+    @revisited = none
+    Window.scroll_to("top")
+    await pass_the_years(champions)
+  }
+
+  @journey = none
+}
+
+fn pass_the_years(champions: [Dog]) {
+  for passing in 0..champions.size {
+    if @is_hurried { break }
+    @journey = Journey { champions, passing, doors: :shut }
+    await sleep(generation_time)
+  }
+
+  @journey = Journey { champions, passing: champions.size - 1, doors: :opening }
+  await sleep(door_time)
+}

@@ -1,0 +1,48 @@
+import test_tabs { css, open_tab, wait }
+
+with test_tabs
+
+const sign = "Sign it, and step into the elevator"
+
+test "a standard needs a clause, and lists its clauses in the order they were chosen" {
+  tab = open_tab("/")
+  expect tab.is_disabled(sign) and tab.count(css(".dog")) == 3
+  tab.click("a level back")
+  tab.click("a shorter nose")
+  tab.click("a merry tail")
+  expect tab.texts(css(".draft .words")) == ["a level back", "a shorter nose", "a merry tail"]
+  tab.click("Remove a shorter nose")
+  tab.click(css(".phrase", text: "a merry tail"))
+  expect tab.texts(css(".draft .words")) == ["a level back"] and not tab.is_disabled(sign)
+}
+
+test "a sixth clause has to wait for room" {
+  tab = open_tab("/")
+  for words in [
+    "a level back", "a shorter nose", "a merry tail", "a rich color", "a sturdy build",
+  ] {
+    tab.click(words)
+  }
+
+  expect tab.is_disabled("a compact body")
+  expect tab.is_visible("The standard is full. Remove a clause to make room.")
+  tab.click("Remove a rich color")
+  expect not tab.is_disabled("a compact body")
+}
+
+test "a surprise is three clauses, however often it's asked for" {
+  tab = open_tab("/")
+  tab.click("Surprise me")
+  tab.click("Surprise me")
+  expect tab.count(css(".draft .words")) == 3
+}
+
+test "a club keeps its name after a reload" {
+  tab = open_tab("/")
+  tab.type("Name of the breed", "  Sofa Hound ")
+  tab.click("a level back")
+  tab.click(sign)
+  wait(5s)
+  tab.reload()
+  expect tab.texts(css("h1")) == ["Sofa Hound"]
+}

@@ -1,0 +1,21 @@
+.masthead {
+  display: grid;
+  grid-template-columns: minmax(0, 1fr) auto minmax(0, 1fr);
+  align-items: center;
+  gap: 10px 20px;
+  padding: 12px 0 6px;
+
+  .eyebrow { color: var(--brass); }
+  h1 { margin: 0; font-size: 1.7rem; line-height: 1.15; color: var(--paper); overflow-wrap: anywhere; }
+  .row { justify-content: end; gap: 2px; }
+  .ghost { color: var(--cream); }
+  .ghost:hover { background: #ffffff1c; }
+}
+
+/* The look's own ring is too dark to see against the walls. */
+.masthead :focus-visible, .fittings :focus-visible { outline: 2px solid var(--paper); outline-offset: 2px; }
+
+@media (max-width: 900px) {
+  .masthead { grid-template-columns: minmax(0, 1fr) auto; }
+  .masthead .floor-buttons { grid-area: 2 / 1 / 3 / 3; justify-self: center; }
+}
