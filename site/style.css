@@ -5,5 +5,7 @@
 @import "./styles/lobby.css";
 @import "./styles/elevator.css";
 @import "./styles/landing.css";
+@import "./styles/hall.css";
+@import "./styles/ring.css";
 
 @palette { color: #1f5443; gray: warm }

@@ -19,3 +19,9 @@
   .masthead { grid-template-columns: minmax(0, 1fr) auto; }
   .masthead .floor-buttons { grid-area: 2 / 1 / 3 / 3; justify-self: center; }
 }
+
+.two-columns { display: grid; grid-template-columns: minmax(0, 1fr) 400px; align-items: start; gap: 20px; }
+
+@media (max-width: 1000px) {
+  .two-columns { grid-template-columns: minmax(0, 1fr); }
+}

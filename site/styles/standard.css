@@ -59,3 +59,12 @@ button.phrase {
 @media (max-width: 600px) {
   .phrase-book .topic { grid-template-columns: 1fr; padding-top: 4px; }
 }
+
+.scorecard {
+  gap: 8px;
+
+  .clauses > li { align-items: baseline; padding: 6px 0; }
+  .marks { font-variant-numeric: tabular-nums; }
+  .reading { grid-column: 2 / 4; font: italic 0.95rem/1.25 var(--serif); color: var(--faded); quotes: none; }
+  .total { display: flex; justify-content: space-between; gap: 12px; margin: 0 0 4px; }
+}

@@ -73,6 +73,9 @@ pub table reading(phrase: Phrase) -> Str {
 
 pub const full_marks = 1000
 
+// Marks are counted in tenths, so that a clause is worth 100.0.
+pub fn marks_text(marks: Int) -> Text { "{marks / 10}.{marks % 10}" }
+
 // The marks that a body earns under one phrase.
 pub fn mark(phrase: Phrase, body: Traits) -> Int {
   claim 0 <= result <= full_marks

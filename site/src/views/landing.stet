@@ -1,12 +1,14 @@
 // What's outside the elevator's doors.
 import icons { Icon }
 import widgets/dialog
-import ../art/figure { Likeness }
 import ../elevator
 import ../rules/club { Club }
-import ../rules/studbook { Studbook, top_floor, year_at }
+import ../rules/dogs { Entry }
+import ../rules/studbook { Floor, Studbook, top_floor, year_at }
 import ../state
 import ./ride { FloorButtons }
+import ./ring { Ring }
+import ./scorecard { Scorecard }
 
 pub view Landing(club: Club, book: Studbook) {
   <main class="landing">
@@ -23,13 +25,26 @@ pub view Landing(club: Club, book: Studbook) {
         </button>
       </div>
     </header>
-    <Likeness dog={book.at(elevator.floor).champion()}/>
-    if book.floor < top_floor {
-      <button class="brass" on.click={elevator.ascend(club.after_ride(none))}>
-        "Ride up to {year_at(book.floor + 1)}"
-      </button>
-    }
+    <Stop key={elevator.floor} club={club} book={book} floor={elevator.floor}/>
   </main>
+}
+
+view Stop(club: Club, book: Studbook, floor: Floor) {
+  var chosen: Entry? = none
+
+  live show = book.at(floor)
+  live dog = if @chosen is some(entry) { @show.dogs[entry] } else { @show.champion() }
+
+  <div class="two-columns">
+    <Ring show={@show} dog={@dog} on.choose={@chosen = value}/>
+    <Scorecard show={@show} dog={@dog}>
+      if book.floor < top_floor {
+        <button class="brass" on.click={elevator.ascend(club.after_ride(none))}>
+          "Ride up to {year_at(book.floor + 1)}"
+        </button>
+      }
+    </Scorecard>
+  </div>
 }
 
 fn start_over(club: Club) {

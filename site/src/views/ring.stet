@@ -1,0 +1,47 @@
+// A year's show: the dogs in their order, and one of them in the ring.
+import ../art/figure { Likeness, room_for }
+import ../rules/dogs { Dog, Entry }
+import ../rules/generations { Generation }
+import ../rules/names { name_of, ordinal }
+import ../rules/studbook { generations_per_ride, year_of }
+import ./stage { Standing }
+
+pub view Ring(show: Generation, dog: Dog, on.choose: Entry) {
+  <section class="panel ring era-{show.number / generations_per_ride}" aria-label="The ring">
+    <Lineup show={show} chosen={dog.id.entry} on.choose={on.choose(value)}/>
+    <header>
+      <hgroup>
+        <h2>{name_of(dog.id)}</h2>
+        <p class="hint">{standing(show, dog)}</p>
+      </hgroup>
+    </header>
+    <Standing dog={dog}/>
+  </section>
+}
+
+pub fn standing(show: Generation, dog: Dog) -> Text {
+  year = year_of(show.number)
+  if show.champion().id == dog.id { return "Champion of {year}" }
+  "{ordinal(show.place(dog))} of {show.dogs.size} in {year}"
+}
+
+view Lineup(show: Generation, chosen: Entry, on.choose: Entry) {
+  live room = show.dogs.map(room_for).max()
+
+  <ol class="lineup" aria-label="This year's dogs, best first">
+    for dog in show.ranking() {
+      place = show.place(dog)
+      <li>
+        <button
+          class="plain"
+          aria-pressed={dog.id.entry == chosen}
+          on.click={on.choose(dog.id.entry)}
+        >
+          <span class="place place-{place}">{place}</span>
+          <Likeness dog={dog} room={@room}/>
+          <span class="name">{name_of(dog.id)}</span>
+        </button>
+      </li>
+    }
+  </ol>
+}

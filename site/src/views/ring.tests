@@ -1,0 +1,36 @@
+import test_tabs { css }
+import ../rules/helpers { book_of, classic, club_of }
+import ../rules/phrases { Phrase }
+import ../visits { open_club }
+
+with test_tabs
+
+test "the lineup has all 24 dogs, from the shortest nose to the longest" {
+  tab = open_club(club_of([:shorter_nose], [none]))
+  by_nose = book_of([:shorter_nose], [none]).at(1).dogs.sorted_by(dog => dog.body.level(:muzzle))
+  expect tab.texts(css(".lineup .name")) == by_nose.map(dog => name_of(dog.id))
+  expect tab.texts(css(".ring h2")) == [name_of(by_nose[0].id)]
+  expect tab.is_visible("Champion of 1945")
+}
+
+test "the scorecard marks whichever dog is in the ring" {
+  clauses: List<Phrase> = [:shorter_nose, :merry_tail]
+  tab = open_club(club_of(clauses, [none]))
+  last = book_of(clauses, [none]).at(1).ranking()[23]
+  tab.click(css(".lineup li:last-child button"))
+  (nose, tail) = (F64(1000 - last.body.level(:muzzle)) / 10.0, F64(last.body.level(:curl)) / 10.0)
+
+  // The last two dogs both have 128.7, so they share a place.
+  expect tab.is_visible("23rd of 24 in 1945")
+  expect tab.texts(css(".scorecard .marks")) == [nose.to_fixed(1), tail.to_fixed(1)]
+  expect tab.texts(css(".total strong")) == ["{(nose + tail).to_fixed(1)} of 200"]
+}
+
+test "an earlier floor shows the standard of its own year" {
+  tab = open_club(club_of(classic, [none, :strike(:level_back)]))
+  expect tab.texts(css(".scorecard .words")) == ["a shorter nose", "legs in proportion"]
+  tab.click("1945")
+  expect tab.texts(css(".scorecard .words"))
+    == ["a shorter nose", "a level back", "legs in proportion"]
+  expect tab.is_visible("The standard of 1945") and tab.is_visible("Champion of 1945")
+}

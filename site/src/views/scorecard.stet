@@ -1,0 +1,29 @@
+// The standard that's in force at a show, with one dog's marks against it.
+import ../rules/dogs { Dog }
+import ../rules/generations { Generation }
+import ../rules/names { name_of }
+import ../rules/phrases { full_marks, mark, marks_text, reading }
+import ../rules/studbook { year_of }
+
+pub view Scorecard(show: Generation, dog: Dog, children: view()) {
+  clauses = show.standard.clauses
+
+  <section class="parchment scorecard" aria-labelledby="standard">
+    <h2 id="standard">"The standard of {year_of(show.number)}"</h2>
+    <p class="preamble">"The perfect specimen shall have"</p>
+    <ol class="clauses">
+      for phrase in clauses {
+        <li>
+          <span class="words">{phrase.words}</span>
+          <span class="marks">{marks_text(mark(phrase, dog.body))}</span>
+          <q class="reading">{reading(phrase)}</q>
+        </li>
+      }
+    </ol>
+    <p class="total">
+      <span>"{name_of(dog.id)}'s marks"</span>
+      <strong>"{marks_text(show.points(dog))} of {clauses.size * full_marks / 10}"</strong>
+    </p>
+    children()
+  </section>
+}

@@ -1,0 +1,58 @@
+.panel.ring {
+  padding: 0;
+  overflow: hidden;
+
+  > header { flex-wrap: wrap; align-items: center; margin: 0; padding: 8px 18px; }
+  hgroup { display: flex; flex-wrap: wrap; align-items: baseline; gap: 0 12px; }
+  h2 { font-size: 1.55rem; }
+}
+
+.stage { display: block; width: 100%; aspect-ratio: 2.3; }
+
+.lineup {
+  display: flex;
+  gap: 2px;
+  margin: 0;
+  padding: 6px 8px 4px;
+  overflow-x: auto;
+  list-style: none;
+  background: #e9dcba;
+  scrollbar-width: thin;
+  scrollbar-color: var(--brass-deep) transparent;
+
+  li { flex: none; margin: 0; }
+
+  button {
+    position: relative;
+    display: block;
+    width: 92px;
+    padding: 0 6px 2px;
+    border-radius: var(--radius);
+    text-align: center;
+
+    &:hover { background: #fff6; }
+    &[aria-pressed="true"] { background: var(--paper); box-shadow: inset 0 0 0 2px var(--brass-deep); }
+  }
+
+  .name { display: block; margin: 0 -5px; overflow: hidden; font-size: 0.72rem; text-overflow: ellipsis; white-space: nowrap; }
+}
+
+.place {
+  position: absolute;
+  top: 4px;
+  left: 4px;
+  width: 19px;
+  border-radius: 50%;
+  font: 700 0.7rem/19px var(--font-sans);
+  color: var(--faded);
+}
+
+.place-1, .place-2, .place-3 { color: #fff; background: var(--rosette); outline: 2px dotted var(--rosette); outline-offset: -1px; }
+.place-1 { --rosette: #2a56a8; }
+.place-2 { --rosette: #b3312c; }
+.place-3 { --rosette: #86641c; }
+
+@media (max-width: 600px) {
+  .stage { aspect-ratio: 1.45; }
+  .panel.ring > header { padding: 8px 14px; }
+}
