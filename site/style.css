@@ -7,5 +7,6 @@
 @import "./styles/landing.css";
 @import "./styles/hall.css";
 @import "./styles/ring.css";
+@import "./styles/vet.css";
 
 @palette { color: #1f5443; gray: warm }

@@ -16,7 +16,7 @@ pub fn stage_frame(x: F64, height: F64, floor: F64 = 0.0) -> Frame {
 pub view Hall() {
   <g class="hall">
     <rect class="wall" x="-8000" y="-6000" width="20000" height="6000"/>
-    for i in -16..26 { <Spectator place={i}/> }
+    for i in -19..42 { <Spectator place={i}/> }
     <rect class="floor" x="-8000" y="-70" width="20000" height="1500"/>
     <rect class="carpet" x="-8000" y="-34" width="20000" height="100"/>
     for i in -4..8 { <Rope x={(F64(i) + 0.5) * post_spacing}/> }
@@ -37,7 +37,7 @@ view Spectator(place: Int) {
       <path d="M-160-1580h320v-26h-60q0-110-100-110t-100 110h-60Z"/>
     } else {
       <path d="M-160-1330q0-80 80-80h160q80 0 80 80l-30 330 100 580H105L80-50h60v50H30l-10-420h-40L-30 0h-110v-50h60l-25-370h-125l100-580Z"/>
-      <ellipse cy="-1610" rx="200" ry="44" transform="rotate(5)"/>
+      <ellipse cy="-1610" rx="200" ry="44"/>
     }
   </g>
 }

@@ -137,7 +137,8 @@ fn hanging_ear(dog: Skeleton) -> Text {
   heading = mix(266.0, 232.0, dog.share(:lift) * (1.0 - dog.share(:ears)))
   limb([(0.0, 0.62), (0.45, 0.95), (0.8, 1.0), (1.0, 0.7)].map(((along, girth)) => {
     radius = girth * width
-    at = ear_root(dog) + toward(heading, along * max(12.0, dog.ear - 0.7 * width))
+    at = ear_root(dog).plus(14.0 - 0.45 * width, 0.0)
+      + toward(heading, along * max(12.0, dog.ear - 0.7 * width))
     spare = max(0.0, at.y + radius - floor)
     joint(at.plus(-spare, -spare), radius)
   }))

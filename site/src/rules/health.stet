@@ -37,7 +37,7 @@ pub table complaint(ailment: Ailment) -> Str {
   :stilts         => "Wobbles as if on stilts"
   :low_hips       => "The hips give way"
   :top_heavy      => "Tips forward"
-  :ears_underfoot => "Treads on the ears"
+  :ears_underfoot => "Gets tangled in the ears"
   :coat_underfoot => "Trips over the coat"
   :too_small      => "Each stair is a cliff"
 }

@@ -2,11 +2,19 @@
 import ../art/figure { Likeness, room_for }
 import ../rules/dogs { Dog, Entry }
 import ../rules/generations { Generation }
+import ../rules/health { Ailment, examine }
 import ../rules/names { name_of, ordinal }
 import ../rules/studbook { generations_per_ride, year_of }
 import ./stage { Standing }
+import ./vet { Report }
 
 pub view Ring(show: Generation, dog: Dog, on.choose: Entry) {
+  var asked_about: Ailment? = none
+
+  live troubles = examine(dog.body)
+  live measured =
+    (@troubles.first_where(it => it.ailment == @asked_about) else @troubles.first())?.ailment
+
   <section class="panel ring era-{show.number / generations_per_ride}" aria-label="The ring">
     <Lineup show={show} chosen={dog.id.entry} on.choose={on.choose(value)}/>
     <header>
@@ -15,7 +23,8 @@ pub view Ring(show: Generation, dog: Dog, on.choose: Entry) {
         <p class="hint">{standing(show, dog)}</p>
       </hgroup>
     </header>
-    <Standing dog={dog}/>
+    <Standing dog={dog} measured={@measured}/>
+    <Report troubles={@troubles} measured={@measured} on.measure={@asked_about = value}/>
   </section>
 }
 

@@ -1,12 +1,13 @@
 // The dog in the ring.
+import ../art/calipers { Calipers }
 import ../art/figure { Figure }
 import ../art/hall { Hall, Judge, stage_frame }
 import ../art/skeleton { Skeleton }
 import ../rules/dogs { Dog }
-import ../rules/health { worst_strain }
+import ../rules/health { Ailment, worst_strain }
 import ../rules/names { name_of }
 
-pub view Standing(dog: Dog) {
+pub view Standing(dog: Dog, measured: Ailment?) {
   live bounds = Skeleton(dog.body).bounds()
 
   // A phone crops the sides of the stage, so a long dog needs more room than its height asks for.
@@ -26,5 +27,8 @@ pub view Standing(dog: Dog) {
       dog={dog}
       mouth={if worst_strain(dog.body, :breathing) > 0 { :panting } else { :closed }}
     />
+    if measured is some(ailment) {
+      <Calipers dog={Skeleton(dog.body)} ailment={ailment} letter={0.043 * @height}/>
+    }
   </svg>
 }

@@ -1,0 +1,47 @@
+// The vet's report on one dog.
+import icons { Icon }
+import ../rules/anatomy { centimeters }
+import ../rules/health { Ailment, Trouble, complaint }
+
+// The proportion that caused a trouble, in words. Wherever a trouble is named, this goes with it.
+pub fn cause(trouble: Trouble) -> Text {
+  ailment = trouble.ailment
+  limit = if ailment.side == :at_least { "at least" } else { "at most" }
+  "The {ailment.part.label} ({centimeters(trouble.part)}) is {trouble.percent}% of the "
+    + "{ailment.whole.label} ({centimeters(trouble.whole)}). Sound is {limit} {ailment.limit}%."
+}
+
+pub view Report(troubles: [Trouble], measured: Ailment?, on.measure: Ailment) {
+  <section class="report" aria-label="The vet's report">
+    if troubles.is_empty() {
+      <p class="all-clear">
+        <Icon name={icons.stethoscope}/>"The vet finds no trouble with breathing or walking."
+      </p>
+    } else {
+      <h3 class="eyebrow">"The vet's report"</h3>
+      <ul>
+        for trouble in troubles {
+          <li>
+            <button
+              class="plain"
+              aria-pressed={measured == trouble.ailment}
+              on.click={on.measure(trouble.ailment)}
+            >
+              <Finding trouble={trouble}/>
+            </button>
+          </li>
+        }
+      </ul>
+    }
+  </section>
+}
+
+pub view Finding(trouble: Trouble) {
+  function = trouble.ailment.function
+
+  <span class="finding {function.name}">
+    <Icon name={if function == :breathing { icons.wind } else { icons.paw_print }}/>
+    <strong><span class="sr-only">"{function.label}: "</span>{complaint(trouble.ailment)}</strong>
+    <span class="cause">{cause(trouble)}</span>
+  </span>
+}
