@@ -8,6 +8,7 @@
 
 .hall {
   .wall { fill: var(--hall); }
+  .window { fill: #fff7; stroke: var(--crowd); stroke-width: 26; }
   .spectator { fill: var(--crowd); }
   .floor { fill: var(--floor); }
   .carpet { fill: var(--carpet); }
@@ -31,4 +32,13 @@
   .skin { fill: #dfae8c; }
   .clipboard { fill: #fffaec; }
   .sleeve { fill: none; stroke: #262120; stroke-width: 84; stroke-linecap: round; }
+}
+
+.course-stairs .dog .shadow { display: none; }
+
+.stairs {
+  .wood { fill: #b78d5d; }
+  .runner { fill: none; stroke: var(--carpet); stroke-width: 22; }
+  .biscuits { fill: #d9a15a; }
+  .bowl { fill: #b3312c; stroke: #33211a; stroke-width: 7; }
 }

@@ -5,9 +5,31 @@
   > header { flex-wrap: wrap; align-items: center; margin: 0; padding: 8px 18px; }
   hgroup { display: flex; flex-wrap: wrap; align-items: baseline; gap: 0 12px; }
   h2 { font-size: 1.55rem; }
+
+  .segmented { background: #e2d3ab; }
+  .segmented button { font-weight: 600; color: var(--ink); }
+  .segmented [aria-pressed="true"] { color: var(--paper); background: #1f5443; }
 }
 
 .stage { display: block; width: 100%; aspect-ratio: 2.3; }
+
+.arena { position: relative; }
+.apparition { opacity: 0.42; filter: grayscale(1) brightness(1.35); }
+.remark { font: italic 700 72px var(--serif); text-anchor: middle; fill: var(--trouble); stroke: #fff; stroke-width: 16; stroke-linejoin: round; paint-order: stroke; }
+
+.commentary {
+  position: absolute;
+  top: 10px;
+  left: 12px;
+  max-width: calc(100% - 24px);
+  margin: 0;
+  padding: 4px 12px;
+  border-radius: var(--radius);
+  font: italic 1rem/1.3 var(--serif);
+  background: #fffaecdd;
+
+  &.over { font-size: 1.08rem; font-style: normal; color: var(--paper); background: var(--wall); }
+}
 
 .lineup {
   display: flex;

@@ -16,11 +16,20 @@ pub fn stage_frame(x: F64, height: F64, floor: F64 = 0.0) -> Frame {
 pub view Hall() {
   <g class="hall">
     <rect class="wall" x="-8000" y="-6000" width="20000" height="6000"/>
+    for i in -4..8 { <TallWindow x={F64(i) * post_spacing}/> }
     for i in -19..42 { <Spectator place={i}/> }
     <rect class="floor" x="-8000" y="-70" width="20000" height="1500"/>
     <rect class="carpet" x="-8000" y="-34" width="20000" height="100"/>
     for i in -4..8 { <Rope x={(F64(i) + 0.5) * post_spacing}/> }
   </g>
+}
+
+view TallWindow(x: F64) {
+  <path
+    class="window"
+    d="M-300-1150v-1200a300 300 0 0 1 600 0v1200ZM0-1150v-1500M-300-1750h600M-300-2350h600"
+    transform="translate({x} 0)"
+  />
 }
 
 // The crowd is drawn small, since it stands well back.

@@ -1,5 +1,6 @@
 // A dog's head, drawn around the middle of its skull.
 import ../rules/anatomy { has_pricked_ears }
+import ./courses { ball_radius }
 import ./geometry { Joint, Point, curve, joint, limb, mix, point, toward }
 import ./skeleton { Skeleton }
 
@@ -20,7 +21,12 @@ pub view Head(dog: Skeleton, mouth: Mouth) {
       if mouth == :panting { <path class="tongue outlined" d={tongue(dog)}/> }
     </g>
     if mouth == :carrying {
-      <circle class="ball" cx={tip.at.x} cy={tip.at.y + tip.radius + 14.0} r={36.0 / dog.scale}/>
+      <circle
+        class="ball"
+        cx={tip.at.x}
+        cy={tip.at.y + tip.radius + 14.0}
+        r={ball_radius / dog.scale}
+      />
     }
     <path class="ink" d={muzzle(dog)}/>
     <circle class="fur outlined" r={radius}/>

@@ -7,9 +7,9 @@ pub const stages = 6
 pub const meters_per_stretch = 2
 
 // `stage_time` is what a sound dog takes over one stage, in milliseconds.
-pub table Course | stage_time: Int {
-  stairs         | 450
-  fetch          | 600
+pub table Course | stage_time: Int | invitation: Str {
+  stairs         | 450             | "Try the stairs"
+  fetch          | 600             | "Play fetch"
 }
 
 // How long a dog stands panting each time that it stops, in milliseconds.

@@ -34,9 +34,10 @@ view Stop(club: Club, book: Studbook, floor: Floor) {
 
   live show = book.at(floor)
   live dog = if @chosen is some(entry) { @show.dogs[entry] } else { @show.champion() }
+  live ghost = if floor > 0 { some(book.at(0).champion()) } else { none }
 
   <div class="two-columns">
-    <Ring show={@show} dog={@dog} on.choose={@chosen = value}/>
+    <Ring show={@show} dog={@dog} ghost={@ghost} on.choose={@chosen = value}/>
     <Scorecard show={@show} dog={@dog}>
       if book.floor < top_floor {
         <button class="brass" on.click={elevator.ascend(club.after_ride(none))}>

@@ -5,15 +5,31 @@ import ../rules/generations { Generation }
 import ../rules/health { Ailment, examine }
 import ../rules/names { name_of, ordinal }
 import ../rules/studbook { generations_per_ride, year_of }
+import ../rules/trials { Course }
 import ./stage { Standing }
+import ./trial { Attempt }
 import ./vet { Report }
 
-pub view Ring(show: Generation, dog: Dog, on.choose: Entry) {
+pub view Ring(show: Generation, dog: Dog, ghost: Dog?, on.choose: Entry) {
   var asked_about: Ailment? = none
+  var course: Course? = none
+
+  // Each press of a course's button starts it afresh.
+  var attempts = 0
 
   live troubles = examine(dog.body)
   live measured =
     (@troubles.first_where(it => it.ailment == @asked_about) else @troubles.first())?.ailment
+
+  fn begin(chosen: Course) {
+    @course = chosen
+    @attempts += 1
+  }
+
+  fn measure(ailment: Ailment) {
+    @asked_about = ailment
+    @course = none
+  }
 
   <section class="panel ring era-{show.number / generations_per_ride}" aria-label="The ring">
     <Lineup show={show} chosen={dog.id.entry} on.choose={on.choose(value)}/>
@@ -22,9 +38,27 @@ pub view Ring(show: Generation, dog: Dog, on.choose: Entry) {
         <h2>{name_of(dog.id)}</h2>
         <p class="hint">{standing(show, dog)}</p>
       </hgroup>
+      <div class="segmented" role="group" aria-label="What to watch">
+        <button aria-pressed={@course is none} on.click={@course = none}>"Stand"</button>
+        for choice in Course.all {
+          <button aria-pressed={@course == choice} on.click={begin(choice)}>
+            {choice.invitation}
+          </button>
+        }
+      </div>
     </header>
-    <Standing dog={dog} measured={@measured}/>
-    <Report troubles={@troubles} measured={@measured} on.measure={@asked_about = value}/>
+    <div class="arena">
+      if @course is some(course) {
+        <Attempt key={(dog.id.entry, @attempts)} course={course} dog={dog} ghost={ghost}/>
+      } else {
+        <Standing dog={dog} measured={@measured}/>
+      }
+    </div>
+    <Report
+      troubles={@troubles}
+      measured={if @course is none { @measured } else { none }}
+      on.measure={measure(value)}
+    />
   </section>
 }
 

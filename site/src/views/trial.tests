@@ -1,0 +1,54 @@
+import test_tabs { BrowserTab, css, wait }
+import ../rules/helpers { book_of, classic, club_of }
+import ../visits { open_club }
+
+with test_tabs
+
+fn commentary(tab: BrowserTab) -> Text { tab.texts(css(".commentary")).join("") }
+
+test "a founder climbs the stairs alone, and can do it again" {
+  tab = open_club(club_of(classic, []))
+  for _ in 0..2 {
+    tab.click("Try the stairs")
+    wait(2500ms)
+    expect commentary(tab) == "Off we go." and tab.count(css(".apparition")) == 0
+    wait(400ms)
+    expect commentary(tab) == "Climbs all 6 stairs in 2.7 seconds."
+  }
+}
+
+test "a founder comes home with the ball in its mouth" {
+  tab = open_club(club_of(classic, []))
+  tab.click("Play fetch")
+  wait(1500ms)
+  expect tab.count(css(".ball")) == 1 and tab.count(css(".contestant .ball")) == 0
+  wait(2300ms)
+  expect tab.count(css(".ball")) == 1 and tab.count(css(".contestant .ball")) == 1
+  expect commentary(tab) == "Brings the ball back in 3.6 seconds."
+}
+
+test "a flat-faced dog gives up, with the reason on the page" {
+  tab = open_club(club_of([:shorter_nose], [none, none]))
+  first = book_of([:shorter_nose], []).at(0).champion()
+  tab.set_frame_rate(10)
+  tab.click("Play fetch")
+  expect commentary(tab) == "The ghost is {name_of(first.id)}, champion of 1925."
+  wait(1s)
+  expect tab.texts(css(".contestant .remark")) == ["huff… huff…"]
+  wait(10s)
+  expect commentary(tab).starts_with("Gives up after")
+  expect tab.texts(css(".contestant .remark")) == ["no more"]
+  expect tab.has_text(css(".report"), "% of the skull")
+}
+
+test "another dog starts the course from the beginning, and a finding brings it back to stand" {
+  tab = open_club(club_of(classic, [none]))
+  tab.set_frame_rate(10)
+  tab.click("Try the stairs")
+  wait(10s)
+  expect tab.count(css(".commentary.over")) == 1
+  tab.click(css(".lineup li:nth-child(2) button"))
+  expect commentary(tab).starts_with("The ghost is")
+  tab.click(css(".report li:first-child button"))
+  expect tab.count(css(".commentary")) == 0 and tab.count(css(".caliper")) == 2
+}
