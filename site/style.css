@@ -8,5 +8,6 @@
 @import "./styles/hall.css";
 @import "./styles/ring.css";
 @import "./styles/vet.css";
+@import "./styles/amending.css";
 
 @palette { color: #1f5443; gray: warm }

@@ -65,6 +65,7 @@ button.phrase {
 
   .clauses > li { align-items: baseline; padding: 6px 0; }
   .marks { font-variant-numeric: tabular-nums; }
-  .reading { grid-column: 2 / 4; font: italic 0.95rem/1.25 var(--serif); color: var(--faded); quotes: none; }
+  .reading { grid-column: 2 / 4; font: italic 0.95rem/1.25 var(--serif); color: var(--faded); }
+  .reading b { font-style: normal; font-variant: small-caps; }
   .total { display: flex; justify-content: space-between; gap: 12px; margin: 0 0 4px; }
 }

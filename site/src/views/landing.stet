@@ -4,8 +4,9 @@ import widgets/dialog
 import ../elevator
 import ../rules/club { Club }
 import ../rules/dogs { Entry }
-import ../rules/studbook { Floor, Studbook, top_floor, year_at }
+import ../rules/studbook { Floor, Studbook }
 import ../state
+import ./amending { Onward }
 import ./ride { FloorButtons }
 import ./ring { Ring }
 import ./scorecard { Scorecard }
@@ -39,11 +40,7 @@ view Stop(club: Club, book: Studbook, floor: Floor) {
   <div class="two-columns">
     <Ring show={@show} dog={@dog} ghost={@ghost} on.choose={@chosen = value}/>
     <Scorecard show={@show} dog={@dog}>
-      if book.floor < top_floor {
-        <button class="brass" on.click={elevator.ascend(club.after_ride(none))}>
-          "Ride up to {year_at(book.floor + 1)}"
-        </button>
-      }
+      <Onward club={club} book={book} floor={floor}/>
     </Scorecard>
   </div>
 }

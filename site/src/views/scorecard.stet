@@ -16,7 +16,7 @@ pub view Scorecard(show: Generation, dog: Dog, children: view()) {
         <li>
           <span class="words">{phrase.words}</span>
           <span class="marks">{marks_text(mark(phrase, dog.body))}</span>
-          <q class="reading">{reading(phrase)}</q>
+          <span class="reading"><b>"Judges: "</b>{reading(phrase)}</span>
         </li>
       }
     </ol>

@@ -1,0 +1,83 @@
+import test_tabs { BrowserTab, css, open_tab }
+import ../rules/helpers { classic, club_of }
+import ../visits { current_year, open_club, ride_to }
+
+with test_tabs
+
+fn clauses(tab: BrowserTab) -> Text { tab.texts(css(".scorecard .words")).join("; ") }
+
+fn carry(tab: BrowserTab, clause: Str, words: Str) {
+  tab.click(css(".onward button:first-child"))
+  tab.click(clause)
+  tab.click(words)
+  tab.click("Carry the motion")
+}
+
+test "an amendment waits for the next show, and leaves this year's dogs and marks alone" {
+  tab = open_club(club_of(classic, [none]))
+  before = tab.texts(css(".lineup li, .scorecard li"))
+  carry(tab, "Amend a level back", "room to breathe")
+  expect tab.is_visible("For “a level back”, read “room to breathe”.")
+  expect tab.is_visible("Amendment, in force from 1947")
+  expect tab.texts(css(".lineup li, .scorecard li")) == before
+
+  ride_to(tab, 1965)
+  expect clauses(tab) == "a shorter nose; room to breathe; legs in proportion"
+  expect tab.count(css(".rider")) == 0
+
+  tab.click("1945")
+  expect tab.texts(css(".lineup li, .scorecard li")) == before
+  expect tab.count(css(".rider")) == 1 and tab.count(css(".onward, .rider button")) == 0
+  tab.click("Return to 1965")
+  expect current_year(tab) == "1965" and tab.count(css(".onward")) == 1
+}
+
+test "a second amendment at one stop takes the place of the first" {
+  tab = open_club(club_of(classic, [none]))
+  carry(tab, "a new clause", "a merry tail")
+  carry(tab, "Amend a shorter nose", "nothing: strike it out")
+  ride_to(tab, 1965)
+  expect clauses(tab) == "a level back; legs in proportion"
+}
+
+test "an amendment outlasts a reload, shows in another tab, and can be withdrawn" {
+  tab = open_club(club_of(classic, [none]))
+  carry(tab, "a new clause", "a merry tail")
+  tab.reload()
+  expect tab.is_visible("Add “a merry tail”.") and open_tab("/").is_visible("Add “a merry tail”.")
+  tab.click("Withdraw")
+  ride_to(tab, 1965)
+  expect clauses(tab) == "a shorter nose; a level back; legs in proportion"
+}
+
+test "a motion that's unfinished or abandoned changes nothing" {
+  tab = open_club(club_of(classic, [none]))
+  tab.click("Amend a clause")
+  expect tab.is_disabled("Carry the motion")
+  tab.click("nothing: strike it out")
+  expect not tab.is_disabled("Carry the motion")
+  tab.click("a new clause")
+  expect tab.is_disabled("Carry the motion")
+  tab.click("a merry tail")
+  tab.press("escape")
+  expect tab.count(css(".committee, .rider")) == 0
+}
+
+test "the committee offers nothing that would break the standard" {
+  lone = open_club(club_of([:level_back], [none]))
+  lone.click("Amend a clause")
+  expect lone.texts(css(".committee .blank")) == ["a new clause"]
+  expect lone.is_disabled(css(".phrase-book button", text: "a level back"))
+
+  full = open_club(club_of(Phrase.all[..5], [none]))
+  full.click("Amend a clause")
+  expect full.texts(css(".committee .blank")) == ["nothing: strike it out"]
+}
+
+test "the committee breaks up if another tab rides on" {
+  tab = open_club(club_of(classic, [none]))
+  tab.click("Amend a clause")
+  tab.click("a merry tail")
+  ride_to(open_tab("/"), 1965)
+  expect tab.count(css(".committee")) == 0 and current_year(tab) == "1965"
+}

@@ -1,0 +1,54 @@
+.onward {
+  display: flex;
+  flex-wrap: wrap;
+  gap: 8px;
+
+  button { flex: 1 1 auto; width: auto; height: 46px; padding: 0 12px; font-weight: 700; }
+  button:not(.brass) { border: 1px solid var(--brass-deep); background: var(--cream); }
+  button:not(.brass):hover { background: #efe1bd; }
+}
+
+.wording { margin: 0; font: italic 1.08rem/1.3 var(--serif); color: var(--trouble); }
+
+.rider {
+  display: grid;
+  grid-template-columns: 1fr auto;
+  align-items: end;
+  gap: 0 10px;
+  padding: 6px 10px;
+  border-left: 3px solid var(--trouble);
+  background: #a82f280f;
+
+  .eyebrow { grid-column: 1 / 3; letter-spacing: 0.08em; }
+}
+
+dialog.committee {
+  width: min(860px, 100vw - 20px);
+  max-width: none;
+  padding-bottom: 0;
+  color: var(--ink);
+  background: var(--cream);
+
+  > * { margin: 0 0 10px; }
+  h2 { margin-bottom: 2px; font: 700 1.6rem var(--serif); }
+  .choices { display: flex; flex-wrap: wrap; align-items: center; gap: 7px; min-height: 34px; margin-top: 14px; }
+  .choices h3 { margin: 0 8px 0 0; font: 700 1.15rem var(--serif); }
+  .blank { border-style: dashed; font-style: italic; }
+  .topic-health h3 { margin-top: 0; color: var(--sound); }
+  .topic-health .phrase { border-color: var(--sound); }
+
+  footer {
+    position: sticky;
+    bottom: 0;
+    display: flex;
+    flex-wrap: wrap;
+    align-items: center;
+    gap: 8px;
+    margin: 0;
+    padding: 12px 0 16px;
+    border-top: 1px solid var(--rule);
+    background: var(--cream);
+  }
+
+  footer .wording { flex: 1 1 260px; }
+}
