@@ -9,5 +9,6 @@
 @import "./styles/ring.css";
 @import "./styles/vet.css";
 @import "./styles/amending.css";
+@import "./styles/news.css";
 
 @palette { color: #1f5443; gray: warm }

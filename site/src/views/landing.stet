@@ -7,6 +7,7 @@ import ../rules/dogs { Entry }
 import ../rules/studbook { Floor, Studbook }
 import ../state
 import ./amending { Onward }
+import ./news { News }
 import ./ride { FloorButtons }
 import ./ring { Ring }
 import ./scorecard { Scorecard }
@@ -39,9 +40,12 @@ view Stop(club: Club, book: Studbook, floor: Floor) {
 
   <div class="two-columns">
     <Ring show={@show} dog={@dog} ghost={@ghost} on.choose={@chosen = value}/>
-    <Scorecard show={@show} dog={@dog}>
-      <Onward club={club} book={book} floor={floor}/>
-    </Scorecard>
+    <div class="stack">
+      <Scorecard show={@show} dog={@dog}>
+        <Onward club={club} book={book} floor={floor}/>
+      </Scorecard>
+      if floor > 0 { <News earlier={book.at(floor - 1)} show={@show}/> }
+    </div>
   </div>
 }
 

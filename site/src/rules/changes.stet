@@ -1,0 +1,62 @@
+// How the breed changed between two shows, and why.
+import ./generations { Generation }
+import ./phrases { Phrase, mark }
+import ./standard { Standard }
+import ./traits { Level, Trait, Traits, links }
+
+// A smaller gain in marks than this may be nothing but rounding.
+const least_gain = 15
+
+pub type Reason = rewarded(List<Phrase>) | dragged(by: Trait) | unasked
+
+pub data Change { key trait: Trait, from: Level, to: Level, reason: Reason }
+
+// The average body of a generation.
+pub fn typical(generation: Generation) -> Traits {
+  dogs = generation.dogs
+  Traits.from(trait => Level(dogs.sum(dog => dog.body.level(trait)) / dogs.size))
+}
+
+// The changes that a visitor would notice, largest first, under the standard that brought them
+// about.
+pub fn changes(before: Traits, after: Traits, standard: Standard) -> List<Change> {
+  noticed = Trait.all.filter(trait => shift(before, after, trait).abs() >= 3 * trait.spread / 2)
+  noticed.sorted_by(trait => -shift(before, after, trait).abs()).map(trait => Change {
+    trait,
+    from: before.level(trait),
+    to: after.level(trait),
+    reason: reason_for(trait, before, after, standard),
+  })
+}
+
+fn shift(before: Traits, after: Traits, trait: Trait) -> Int {
+  after.level(trait) - before.level(trait)
+}
+
+fn reason_for(trait: Trait, before: Traits, after: Traits, standard: Standard) -> Reason {
+  phrases = rewarding(trait, before, after, standard)
+  if not phrases.is_empty() { return :rewarded(phrases) }
+
+  // The leader is the rewarded trait that pulled hardest in the direction that this one went.
+  var reason = Reason.unasked, hardest = 0
+  for link in links {
+    leader = link.partner(trait) else continue
+    pull = shift(before, after, leader) * link.percent * shift(before, after, trait)
+    if pull > hardest and not rewarding(leader, before, after, standard).is_empty() {
+      (reason, hardest) = (:dragged(leader), pull)
+    }
+  }
+
+  reason
+}
+
+// The clauses under which the breed would lose marks if this one trait went back to how it was.
+fn rewarding(trait: Trait, before: Traits, after: Traits, standard: Standard) -> List<Phrase> {
+  undone = after.changing(trait, before.level(trait))
+  standard.clauses.filter(phrase => mark(phrase, after) - mark(phrase, undone) >= least_gain)
+}
+
+// Such as "shorter nose".
+pub fn describe(trait: Trait, from: Level, to: Level) -> Text {
+  "{if to < from { trait.less } else { trait.more }} {trait.label}"
+}
