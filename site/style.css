@@ -10,5 +10,6 @@
 @import "./styles/vet.css";
 @import "./styles/amending.css";
 @import "./styles/news.css";
+@import "./styles/records.css";
 
 @palette { color: #1f5443; gray: warm }

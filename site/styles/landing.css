@@ -25,3 +25,12 @@
 @media (max-width: 1000px) {
   .two-columns { grid-template-columns: minmax(0, 1fr); }
 }
+
+.landing {
+  [role="tablist"] { gap: 26px; margin: 0 0 12px; border-color: #dcb86455; box-shadow: none; }
+  [role="tab"] { height: 36px; margin: 0; padding: 0 2px; font: 600 1.1rem var(--serif); color: #cfd2bd; background: none; }
+  [role="tab"]:hover { color: var(--paper); }
+  [role="tab"][aria-selected="true"] { border-color: var(--brass); color: var(--brass); box-shadow: inset 0 -2px var(--brass); }
+  [role="tab"]:focus-visible { outline: 2px solid var(--paper); }
+  [role="tabpanel"] { margin: 0; padding: 0; }
+}
