@@ -11,5 +11,6 @@
 @import "./styles/amending.css";
 @import "./styles/news.css";
 @import "./styles/records.css";
+@import "./styles/gallery.css";
 
 @palette { color: #1f5443; gray: warm }

@@ -22,7 +22,7 @@ pub table Trait | ordinary: Level | spread: Level | label: Str | less: Str    | 
   skin          | 100             | 38            | "skin"     | "tighter"    | "looser"
   coat          | 100             | 38            | "coat"     | "shorter"    | "longer"
   curl          | 250             | 44            | "tail"     | "straighter" | "curlier"
-  spots         | 200             | 60            | "markings" | "fewer"      | "spottier"
+  spots         | 200             | 60            | "markings" | "fewer"      | "more"
   shade         | 400             | 70            | "color"    | "paler"      | "darker"
 }
 

@@ -8,6 +8,7 @@ import ../rules/dogs { Entry }
 import ../rules/studbook { Floor, Studbook }
 import ../state
 import ./amending { Onward }
+import ./gallery { Gallery }
 import ./news { News }
 import ./records { Records }
 import ./ride { FloorButtons }
@@ -17,6 +18,7 @@ import ./scorecard { Scorecard }
 table Room | label: Str {
   ring     | "Show ring"
   records  | "Stud book"
+  gallery  | "Portrait gallery"
 }
 
 pub view Landing(club: Club, book: Studbook) {
@@ -73,6 +75,7 @@ view Stop(club: Club, book: Studbook, floor: Floor, room: Room) {
       </div>
     </div>
     :records => <Records book={book} start={@dog.id}/>
+    :gallery => <Gallery club={club} book={book} floor={floor}/>
   }
 }
 

@@ -1,0 +1,32 @@
+import ./helpers { book_of, century_of, classic }
+import ./traits { Level, ordinary }
+
+fn nose(level: Level) -> Traits { ordinary().changing(:muzzle, level) }
+
+test "there's a portrait of every fifth champion" {
+  book = century_of(classic)
+  sitters = portraits(book.generations).map(portrait => portrait.dog)
+  expect sitters.size == 11 and sitters[3] == book.generations[15].champion()
+}
+
+test "exaggerations are the large departures, with the greatest first" {
+  body = nose(230).changing(:back, 900).changing(:legs, 201)
+  expect exaggerations(body, ordinary()) == ["longer back", "shorter nose"]
+}
+
+test "a trait recedes while it comes back from an exaggeration" {
+  expect is_receding(:muzzle, nose(250), ordinary(), [nose(480), nose(100), nose(180)])
+  expect not is_receding(:muzzle, nose(249), ordinary(), [nose(480), nose(100), nose(180)])
+  expect not is_receding(:muzzle, nose(480), ordinary(), [nose(100), nose(480)])
+  expect not is_receding(:muzzle, nose(480), ordinary(), [nose(480), nose(240)])
+}
+
+test "a flat face is recorded as it comes, and its cure as it goes" {
+  book = book_of([:shorter_nose], [none, none, :reword(:shorter_nose, :no_excess), none, none])
+  gallery = portraits(book.generations)
+  flat = gallery.map(it => it.troubles.any(trouble => trouble.ailment == :flat_face))
+  last_flat = flat.find_last(true) else panic("no flat face")
+  expect gallery[4].exaggerations[0] == "shorter nose" and flat[4]
+  expect gallery.find_where(it => it.cured.has(:flat_face)) == last_flat + 1
+  expect gallery.count(it => it.cured.has(:flat_face)) == 1
+}

@@ -1,0 +1,85 @@
+// The portrait gallery, up to the floor that the player is on.
+import icons { Icon }
+import ../art/figure { Likeness, room_for }
+import ../rules/club { Club }
+import ../rules/dogs { Dog }
+import ../rules/health { Ailment, complaint, proportion }
+import ../rules/names { name_of }
+import ../rules/portraits { Portrait, portraits }
+import ../rules/standard { Amendment }
+import ../rules/studbook { Floor, Studbook, first_year, generations_per_ride, year_of }
+import ./amending { wording }
+
+pub view Gallery(club: Club, book: Studbook, floor: Floor) {
+  live history = book.generations[..=floor * generations_per_ride].list()
+  live hung = portraits(@history)
+  live room = @hung.map(it => room_for(it.dog)).max()
+
+  <section class="gallery" aria-labelledby="champions">
+    <h2 id="champions">"A champion for every decade"</h2>
+    <p>
+      "All are painted to the same scale, and compared with the foundation stock of {first_year}."
+    </p>
+    <ol>
+      for portrait in @hung key portrait.dog.id {
+        <li>
+          <Painting dog={portrait.dog} room={@room}/>
+          <Plaque portrait={portrait} amendment={amendment_at(club, portrait.dog.id.generation)}/>
+        </li>
+      }
+    </ol>
+  </section>
+}
+
+// The amendment that was made just after this generation's show.
+fn amendment_at(club: Club, generation: Int) -> Amendment? {
+  if generation % generations_per_ride != 0 { return none }
+  club.rides.get(generation / generations_per_ride)?.amendment
+}
+
+pub view Painting(dog: Dog, room: F64?) {
+  <figure class="painting era-{dog.id.generation / generations_per_ride}">
+    <div class="canvas"><Likeness dog={dog} room={room}/></div>
+    <figcaption>"{name_of(dog.id)}, {year_of(dog.id.generation)}"</figcaption>
+  </figure>
+}
+
+view Plaque(portrait: Portrait, amendment: Amendment?) {
+  <div class="plaque">
+    <p class="exaggerations">
+      if portrait.dog.id.generation == 0 {
+        "A dog, as found."
+      } else if portrait.exaggerations.is_empty() {
+        "No great exaggeration."
+      } else {
+        "Much {portrait.exaggerations.join(", ")}."
+      }
+    </p>
+    <ul>
+      for trouble in portrait.troubles {
+        <li class="ailing">
+          <strong>"{complaint(trouble.ailment)}: "</strong>
+          {brief_cause(trouble.ailment, trouble.percent)}
+        </li>
+      }
+      for ailment in portrait.cured {
+        <li class="cured">
+          <Icon name={icons.heart}/>
+          <strong>"Recovered: "</strong>
+          {brief_cause(ailment, proportion(portrait.dog.body, ailment))}
+        </li>
+      }
+      if not portrait.receding.is_empty() {
+        <li class="receding">
+          <strong>"Less extreme now: "</strong>
+          {portrait.receding.map(trait => "{trait.label}").join(", ")}
+        </li>
+      }
+    </ul>
+    if amendment is some(made) { <p class="wording">{wording(made)}</p> }
+  </div>
+}
+
+pub fn brief_cause(ailment: Ailment, percent: Int) -> Text {
+  "{ailment.part.label} {percent}% of {ailment.whole.label}"
+}

@@ -1,0 +1,35 @@
+import test_tabs { css }
+import ../rules/anatomy { measure }
+import ../rules/helpers { book_of, club_of }
+import ../visits { open_club }
+
+with test_tabs
+
+const repented: List<Amendment?> = [none, none, :reword(:shorter_nose, :no_excess), none, none]
+
+test "the gallery has a champion for each decade up to the floor that's being visited" {
+  tab = open_club(club_of([:shorter_nose], repented))
+  book = book_of([:shorter_nose], repented)
+  tab.click("Portrait gallery")
+  expect tab.count(css(".gallery > ol .painting")) == 11
+  tab.click("1945")
+  names = [0, 5, 10].map(number => name_of(book.generations[number].champion().id))
+  expect tab.texts(css(".gallery figcaption"))
+    == ["{names[0]}, 1925", "{names[1]}, 1935", "{names[2]}, 1945"]
+}
+
+test "the plaques record the exaggeration, the trouble, the amendment and the recovery" {
+  tab = open_club(club_of([:shorter_nose], repented))
+  body = book_of([:shorter_nose], repented).at(2).champion().body
+  percent = measure(body, :muzzle) * 100 / measure(body, :skull)
+  tab.click("Portrait gallery")
+  expect tab.texts(css(".gallery > ol .exaggerations"))[0] == "A dog, as found."
+  expect tab.texts(css(".gallery > ol .exaggerations"))[4].starts_with("Much shorter nose")
+  expect tab.texts(css(".gallery > ol > li:nth-child(5) .ailing"))[0]
+    == "Snores while awake: muzzle {percent}% of skull"
+  expect tab.count(css(".gallery .wording")) == 1
+  expect tab.texts(css(".gallery > ol > li:nth-child(5) .wording"))
+    == ["For “a shorter nose”, read “nothing to excess”."]
+  expect tab.texts(css(".cured")).count(it => it.starts_with("Recovered: muzzle")) == 1
+  expect tab.texts(css(".receding")).any(it => it.contains("nose"))
+}
