@@ -11,6 +11,7 @@
   h2 + p { max-width: 46rem; margin: 4px auto 24px; font: italic 1.05rem var(--serif); text-align: center; color: #ecd9c4; }
 
   > ol { display: flex; flex-wrap: wrap; justify-content: center; gap: 34px 30px; margin: 0; padding: 0; list-style: none; }
+  > ol + h2 { margin-top: 44px; }
   > ol > li { flex: 0 1 266px; margin: 0; }
 }
 
@@ -48,6 +49,7 @@
   color: var(--ink);
   background: var(--paper);
   box-shadow: 0 2px 6px #0006;
+  list-style: none;
 
   ul { margin: 0; padding: 0; list-style: none; }
   li { margin: 5px 0 0; font-size: 0.8rem; line-height: 1.3; }
@@ -56,6 +58,43 @@
   .ailing strong { color: var(--trouble); }
   .cured svg, .cured strong, .receding strong { color: var(--sound); }
   .wording { margin-top: 7px; padding-top: 6px; border-top: 1px dotted #bfae85; font-size: 0.98rem; }
+}
+
+.finale {
+  margin-bottom: 34px;
+  padding-bottom: 38px;
+  border-bottom: 3px double #dcb86477;
+
+  h2 { font-size: clamp(1.9rem, 4vw, 2.8rem); color: #f3d992; }
+  h3 { margin: 0 0 12px; font: 700 1.25rem var(--serif); text-align: center; color: var(--paper); }
+  .exhibits { display: flex; flex-wrap: wrap; justify-content: center; gap: 34px; }
+  .exhibits > div { flex: 1 1 270px; max-width: 450px; }
+  .plaque { padding-top: 4px; text-align: center; }
+}
+
+.trends { display: flex; flex-wrap: wrap; justify-content: center; gap: 18px; }
+
+.trend {
+  display: flex;
+  flex: 0 1 275px;
+  flex-direction: column;
+  justify-content: space-between;
+  gap: 8px;
+  margin: 0;
+  padding: 10px 12px 8px;
+  border-radius: 3px;
+  background: var(--paper);
+  box-shadow: 0 2px 6px #0006;
+
+  figcaption { display: grid; margin: 0; font-size: 0.8rem; line-height: 1.35; color: var(--ink); }
+  strong { font: 700 1.05rem var(--serif); }
+  text { font-size: 11px; fill: var(--faded); }
+  .limit { fill: var(--trouble); text-anchor: end; }
+  .end { text-anchor: end; }
+  .unsound { fill: #a82f2822; }
+  .axis { fill: none; stroke: #bfae85; }
+  .amended { stroke: var(--faded); stroke-dasharray: 3 3; }
+  .course { fill: none; stroke: var(--wall); stroke-width: 2; stroke-linejoin: round; }
 }
 
 @media (max-width: 600px) {

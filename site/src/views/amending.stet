@@ -10,7 +10,7 @@ import ../state
 import ./phrase_book { PhraseBook }
 
 // What the player can do from a floor. Only the highest one that's been reached can be amended.
-pub view Onward(club: Club, book: Studbook, floor: Floor) {
+pub view Onward(club: Club, book: Studbook, floor: Floor, on.finish) {
   var is_amending = false
 
   if floor < book.floor {
@@ -37,6 +37,9 @@ pub view Onward(club: Club, book: Studbook, floor: Floor) {
         "Ride up to {year_at(floor + 1)}"
       </button>
     </div>
+  } else {
+    <p class="hint">"This is the top floor. The standard is out of your hands."</p>
+    <button class="brass" on.click={on.finish()}>"See how the century turned out"</button>
   }
   if @is_amending {
     <Committee

@@ -3,20 +3,23 @@ import icons { Icon }
 import ../art/figure { Likeness, room_for }
 import ../rules/club { Club }
 import ../rules/dogs { Dog }
-import ../rules/health { Ailment, complaint, proportion }
+import ../rules/health { Ailment, Trouble, complaint, proportion }
 import ../rules/names { name_of }
 import ../rules/portraits { Portrait, portraits }
 import ../rules/standard { Amendment }
-import ../rules/studbook { Floor, Studbook, first_year, generations_per_ride, year_of }
+import ../rules/studbook { Floor, Studbook, first_year, generations_per_ride, top_floor, year_of }
 import ./amending { wording }
+import ./finale { Finale }
+import ./trends { Trends }
 
 pub view Gallery(club: Club, book: Studbook, floor: Floor) {
   live history = book.generations[..=floor * generations_per_ride].list()
   live hung = portraits(@history)
   live room = @hung.map(it => room_for(it.dog)).max()
 
-  <section class="gallery" aria-labelledby="champions">
-    <h2 id="champions">"A champion for every decade"</h2>
+  <section class="gallery">
+    if floor == top_floor { <Finale club={club} book={book}/> }
+    <h2>"A champion for every decade"</h2>
     <p>
       "All are painted to the same scale, and compared with the foundation stock of {first_year}."
     </p>
@@ -28,6 +31,7 @@ pub view Gallery(club: Club, book: Studbook, floor: Floor) {
         </li>
       }
     </ol>
+    <Trends history={@history}/>
   </section>
 }
 
@@ -56,12 +60,7 @@ view Plaque(portrait: Portrait, amendment: Amendment?) {
       }
     </p>
     <ul>
-      for trouble in portrait.troubles {
-        <li class="ailing">
-          <strong>"{complaint(trouble.ailment)}: "</strong>
-          {brief_cause(trouble.ailment, trouble.percent)}
-        </li>
-      }
+      <Ailing troubles={portrait.troubles}/>
       for ailment in portrait.cured {
         <li class="cured">
           <Icon name={icons.heart}/>
@@ -80,6 +79,15 @@ view Plaque(portrait: Portrait, amendment: Amendment?) {
   </div>
 }
 
-pub fn brief_cause(ailment: Ailment, percent: Int) -> Text {
+pub view Ailing(troubles: [Trouble]) {
+  for trouble in troubles {
+    <li class="ailing">
+      <strong>"{complaint(trouble.ailment)}: "</strong>
+      {brief_cause(trouble.ailment, trouble.percent)}
+    </li>
+  }
+}
+
+fn brief_cause(ailment: Ailment, percent: Int) -> Text {
   "{ailment.part.label} {percent}% of {ailment.whole.label}"
 }

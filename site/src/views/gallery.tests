@@ -14,7 +14,7 @@ test "the gallery has a champion for each decade up to the floor that's being vi
   expect tab.count(css(".gallery > ol .painting")) == 11
   tab.click("1945")
   names = [0, 5, 10].map(number => name_of(book.generations[number].champion().id))
-  expect tab.texts(css(".gallery figcaption"))
+  expect tab.texts(css(".painting figcaption"))
     == ["{names[0]}, 1925", "{names[1]}, 1935", "{names[2]}, 1945"]
 }
 

@@ -36,7 +36,7 @@ pub view Landing(club: Club, book: Studbook) {
       view label(tab) { {tab.label} }
     </tabs.Tabs>
     <tabs.Panel id="rooms">
-      <Stop key={elevator.floor} club={club} book={book} floor={elevator.floor} room={@room}/>
+      <Stop key={elevator.floor} club={club} book={book} floor={elevator.floor} room={edit @room}/>
     </tabs.Panel>
   </main>
 }
@@ -57,19 +57,24 @@ view Masthead(club: Club) {
   </header>
 }
 
-view Stop(club: Club, book: Studbook, floor: Floor, room: Room) {
+view Stop(club: Club, book: Studbook, floor: Floor, edit room: Room) {
   var chosen: Entry? = none
 
   live show = book.at(floor)
   live dog = if @chosen is some(entry) { @show.dogs[entry] } else { @show.champion() }
   live ghost = if floor > 0 { some(book.at(0).champion()) } else { none }
 
-  match room {
+  fn enter_gallery() {
+    @room = :gallery
+    Window.scroll_to("top")
+  }
+
+  match @room {
     :ring => <div class="two-columns">
       <Ring show={@show} dog={@dog} ghost={@ghost} on.choose={@chosen = value}/>
       <div class="stack">
         <Scorecard show={@show} dog={@dog}>
-          <Onward club={club} book={book} floor={floor}/>
+          <Onward club={club} book={book} floor={floor} on.finish={enter_gallery()}/>
         </Scorecard>
         if floor > 0 { <News earlier={book.at(floor - 1)} show={@show}/> }
       </div>

@@ -1,0 +1,33 @@
+// What can be said about a breed's history as a whole.
+import ./generations { Generation }
+import ./health { Ailment, examine, proportion, strain }
+
+// The champions' figures for one proportion, a generation at a time.
+pub data Trend { key ailment: Ailment, percents: List<Int> }
+
+// There's a trend for each ailment that any champion has had.
+pub fn trends(history: [Generation]) -> List<Trend> {
+  bodies = history.map(generation => generation.champion().body)
+  Ailment.all
+    .filter(ailment => bodies.any(body => strain(body, ailment) > 0))
+    .map(ailment => Trend { ailment, percents: bodies.map(body => proportion(body, ailment)) })
+}
+
+pub fn sound_count(generation: Generation) -> Int {
+  generation.dogs.count(dog => examine(dog.body).is_empty())
+}
+
+// `now` is how many of the last generation are sound, and `fewest` is the least there ever were.
+pub table verdict(now: Int, fewest: Int) -> Str {
+  20.. | 12.. => "A century, and little harm done"
+  20.. | _    => "Back from the brink"
+  1..  | _    => "Sound in places"
+  _    | _    => "Exactly what you asked for"
+}
+
+pub fn verdict_on(history: [Generation]) -> Text {
+  require history.size > 0
+
+  counts = history.map(sound_count)
+  verdict(counts[counts.size - 1], counts.min() else 0)
+}

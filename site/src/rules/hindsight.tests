@@ -1,0 +1,21 @@
+import ./helpers { book_of, century_of, classic }
+
+test "a breed that stays sound has no trends" {
+  expect trends(book_of([:rich_color], [none]).generations).is_empty()
+}
+
+test "a trend covers every generation, including those from before the trouble" {
+  [flat_face, ..] = trends(book_of([:shorter_nose], [none]).generations) else panic("no trend")
+  expect flat_face.ailment == :flat_face and flat_face.percents.size == 11
+  expect flat_face.percents[0] >= 40 > flat_face.percents[10]
+}
+
+test "the verdict depends on the end, and on the way there" {
+  repented = book_of(classic, [
+    none, none, :reword(:shorter_nose, :easy_breath), :reword(:level_back, :sound_gait), none,
+  ])
+  expect verdict_on(repented.generations) == "Back from the brink"
+  expect verdict_on(century_of(classic).generations) == "Exactly what you asked for"
+  expect verdict_on(century_of([:no_excess]).generations) == "A century, and little harm done"
+  expect verdict(19, 19) == "Sound in places"
+}

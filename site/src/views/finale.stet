@@ -1,0 +1,50 @@
+// The end of the century: where the breed began, where it ended, and where it might have.
+import ../art/figure { room_for }
+import ../rules/club { Club }
+import ../rules/dogs { Dog, dogs_per_generation }
+import ../rules/health { examine }
+import ../rules/hindsight { sound_count, verdict_on }
+import ../rules/studbook { Studbook, top_floor, year_at }
+import ./gallery { Ailing, Painting }
+
+data Exhibit { key title: Text, dog: Dog }
+
+fn exhibits(club: Club, book: Studbook) -> List<Exhibit> {
+  var hung: List<Exhibit> = [
+    Exhibit { title: "What you started with", dog: book.at(0).champion() },
+    Exhibit { title: "What you got", dog: book.at(top_floor).champion() },
+  ]
+  if club.unamended() != club and club.unamended().studbook() is some(other) {
+    hung.push(Exhibit { title: "Had you never amended", dog: other.at(top_floor).champion() })
+  }
+
+  hung
+}
+
+pub view Finale(club: Club, book: Studbook) {
+  live hung = exhibits(club, book)
+  live room = @hung.map(it => room_for(it.dog)).max()
+
+  <div class="finale">
+    <h2>{verdict_on(book.generations)}</h2>
+    <p>
+      "In {year_at(top_floor)}, the vet passes {sound_count(book.at(top_floor))} of the "
+      "{dogs_per_generation} dogs as sound."
+    </p>
+    <div class="exhibits">
+      for exhibit in @hung {
+        troubles = examine(exhibit.dog.body)
+        <div>
+          <h3>{exhibit.title}</h3>
+          <Painting dog={exhibit.dog} room={@room}/>
+          <ul class="plaque">
+            if troubles.is_empty() {
+              <li class="cured"><strong>"Breathes and walks freely."</strong></li>
+            }
+            <Ailing troubles={troubles}/>
+          </ul>
+        </div>
+      }
+    </div>
+  </div>
+}

@@ -1,0 +1,57 @@
+import test_tabs { css }
+import ../rules/health { proportion }
+import ../rules/helpers { book_of, century_of, classic, club_of }
+import ../rules/names { name_of }
+import ../rules/standard { Amendment }
+import ../visits { open_club }
+
+with test_tabs
+
+const repented: List<Amendment?> = [
+  none, none, :reword(:shorter_nose, :easy_breath), :reword(:level_back, :sound_gait), none,
+]
+
+test "the century ends with a verdict, and the dog that an amendment prevented" {
+  tab = open_club(club_of(classic, repented))
+  tab.click("See how the century turned out")
+  expect tab.texts(css(".finale h2")) == ["Back from the brink"]
+  expect tab.is_visible("In 2025, the vet passes 24 of the 24 dogs as sound.")
+  expect tab.texts(css(".finale h3"))
+    == ["What you started with", "What you got", "Had you never amended"]
+  prevented = century_of(classic).at(5).champion()
+  expect tab.texts(css(".finale figcaption"))[2] == "{name_of(prevented.id)}, 2025"
+  plaques = tab.texts(css(".finale .plaque"))
+  expect plaques[1] == "Breathes and walks freely."
+  expect plaques[2].starts_with(
+    "Snores while awake: muzzle {proportion(prevented.body, :flat_face)}% of skull"
+  )
+  tab.click("2005")
+  expect tab.count(css(".finale")) == 0
+}
+
+test "a founder who never amended has nothing to compare with" {
+  tab = open_club(club_of(classic, [none, none, none, none, none]))
+  tab.click("Portrait gallery")
+  expect tab.texts(css(".finale h2")) == ["Exactly what you asked for"]
+  expect tab.is_visible("In 2025, the vet passes 0 of the 24 dogs as sound.")
+  expect tab.count(css(".finale .painting")) == 2
+}
+
+test "a chart's line is in the shade for just the champions that had the trouble" {
+  tab = open_club(club_of(classic, repented))
+  percents =
+    book_of(classic, repented).generations.map(it => proportion(it.champion().body, :flat_face))
+  tab.click("Portrait gallery")
+  expect tab.texts(css(".trend figcaption span"))[0]
+    == "The muzzle was {percents[0]}% of the skull in 1925, and {percents[50]}% in 2025."
+
+  shade = tab.attribute(css(".trend:first-child .unsound"), "y")?.to_float() else panic("no shade")
+  line = tab.attribute(css(".trend:first-child .course"), "d") else panic("no line")
+  depths = line.split('L').list().map(at => at.cut(' ').1?.to_float() else panic("no point"))
+  expect depths.map(y => y > shade + 0.1) == percents.map(percent => percent < 40)
+
+  // The amendments of 1965 and 1985 are two fifths and three fifths of the way along.
+  expect tab.count(css(".trend:first-child .amended")) == 2
+  expect tab.attribute(css(".trend:first-child .unsound + .amended"), "d")?.starts_with("M96")
+    == true
+}

@@ -1,0 +1,64 @@
+// A chart of each proportion that has ever troubled a champion.
+import ../art/geometry { point }
+import ../rules/generations { Generation }
+import ../rules/health { complaint }
+import ../rules/hindsight { Trend, trends }
+import ../rules/studbook { first_year, year_of }
+
+const plot_width = 240.0
+const plot_height = 90.0
+
+pub view Trends(history: [Generation]) {
+  live found = trends(history)
+
+  // A standard differs from the one before it only after an amendment.
+  live amended = history[1..]
+    .filter(it => it.standard != history[it.number - 1].standard)
+    .map(it => it.number - 1)
+
+  if not @found.is_empty() {
+    <h2>"The vet's charts"</h2>
+    <p>
+      "Each follows one proportion through every champion. The shaded side is unsound, and a dashed line is an amendment."
+    </p>
+    <div class="trends">
+      for trend in @found { <Chart trend={trend} amended={@amended}/> }
+    </div>
+  }
+}
+
+view Chart(trend: Trend, amended: [Int]) {
+  Trend { ailment, percents } = trend
+  last = percents.size - 1
+  top = 1.12 * F64(max(percents.max() else 0, ailment.limit))
+  limit_y = y_of(ailment.limit, top)
+  points = List.filled_by(percents.size, i => point(x_of(i, last), y_of(percents[i], top)).text())
+
+  <figure class="trend">
+    <figcaption>
+      <strong>{complaint(ailment)}</strong>
+      <span>
+        "The {ailment.part.label} was {percents[0]}% of the {ailment.whole.label} in {first_year}, and {percents[last]}% in {year_of(last)}."
+      </span>
+    </figcaption>
+    <svg viewBox="-38 -4 {plot_width + 44.0} {plot_height + 20.0}" aria-hidden="true">
+      if ailment.side == :at_least {
+        <rect class="unsound" y={limit_y} width={plot_width} height={plot_height - limit_y}/>
+      } else {
+        <rect class="unsound" y="0" width={plot_width} height={limit_y}/>
+      }
+      for generation in amended {
+        <path class="amended" d="M{x_of(generation, last)} 0v{plot_height}"/>
+      }
+      <path class="axis" d="M0 0V{plot_height}H{plot_width}"/>
+      <path class="course" d="M{points.join("L")}"/>
+      <text class="limit" x="-4" y={limit_y + 3.0}>"{ailment.limit}%"</text>
+      <text y={plot_height + 13.0}>{first_year}</text>
+      <text class="end" x={plot_width} y={plot_height + 13.0}>{year_of(last)}</text>
+    </svg>
+  </figure>
+}
+
+fn x_of(generation: Int, last: Int) -> F64 { plot_width * F64(generation) / F64(max(1, last)) }
+
+fn y_of(percent: Int, top: F64) -> F64 { plot_height * (1.0 - F64(percent) / top) }
