@@ -1,11 +1,15 @@
 import widgets/dialog
+import widgets/toasts
 import ./elevator
+import ./sharing
 import ./state
 import ./views/landing { Landing }
 import ./views/lobby { Lobby }
 import ./views/ride { Ride }
 
 view Page() {
+  task open_link { await sharing.accept_link() }
+
   <div id="top" class="building light">
     if state.club is some(club) and state.book is some(book) {
       <Landing key={club.seed} club={club} book={book}/>
@@ -14,5 +18,6 @@ view Page() {
     }
     if elevator.journey is some(journey) { <Ride journey={journey}/> }
     <dialog.ConfirmDialog/>
+    <toasts.ToastList/>
   </div>
 }

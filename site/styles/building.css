@@ -36,6 +36,8 @@ html, body { background: var(--wall); }
   color: var(--faded);
 }
 
+.toast { color: var(--ink); }
+
 .hint { margin: 0; font-size: 0.85rem; color: var(--faded); }
 
 .panel, .parchment {

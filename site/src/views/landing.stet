@@ -6,6 +6,7 @@ import ../elevator
 import ../rules/club { Club }
 import ../rules/dogs { Entry }
 import ../rules/studbook { Floor, Studbook }
+import ../sharing
 import ../state
 import ./amending { Onward }
 import ./gallery { Gallery }
@@ -49,6 +50,10 @@ view Masthead(club: Club) {
     </hgroup>
     <FloorButtons/>
     <div class="row">
+      <button class="ghost" aria-label="Copy link" on.click={sharing.copy_link(club)}>
+        <Icon name={icons.link}/>
+        <span class="wide-only">"Copy link"</span>
+      </button>
       <button class="ghost" on.click={await start_over(club)}>
         <Icon name={icons.rotate_ccw}/>
         "New breed"

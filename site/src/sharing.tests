@@ -1,0 +1,43 @@
+import test_tabs { css, open_tab }
+import ./rules/helpers { classic, club_of }
+import ./visits { current_year, open_club, ride_to }
+
+with test_tabs
+
+fn friends_club() -> Club {
+  Club { ..club_of(classic, [none, :add(:merry_tail)], seed: 9), breed: "Chien très ~long?" }
+}
+
+test "a friend who opens a copied link meets the same dogs, and can ride on" {
+  tab = open_club(friends_club())
+  tab.click("Copy link")
+  (_, some(query)) = (tab.copied() else "").cut('?') else panic("no link was copied")
+  friend = open_tab("/?{query}", browser: "friend")
+  expect friend.texts(css("h1")) == ["Chien très ~long?"]
+  expect friend.texts(css(".lineup li, .scorecard li"))
+    == tab.texts(css(".lineup li, .scorecard li"))
+
+  ride_to(friend, 1985)
+  friend.reload()
+  expect current_year(friend) == "1985" and friend.count(css("dialog")) == 0
+}
+
+test "a link asks before it replaces the player's own breed" {
+  tab = open_club(club_of(classic, [none]))
+  tab.visit("/?breed={code_for(friends_club())}")
+  tab.click("Cancel")
+  expect tab.texts(css("h1")) == ["Test Hound"]
+  tab.visit("/?breed={code_for(friends_club())}")
+  tab.click("Open it")
+  expect tab.texts(css("h1")) == ["Chien très ~long?"]
+}
+
+test "a link that's broken or forged is turned away" {
+  forged = code_for(club_of(classic, [:strike(:merry_tail)]))
+  for code in [code_for(friends_club()).first_bytes(40), forged, "!"] {
+    tab = open_club(club_of(classic, [none]))
+    tab.visit("/?breed={code}")
+    expect tab.has_text(css(".toasts"), "That link doesn't lead to a breed.")
+    expect tab.texts(css("h1")) == ["Test Hound"]
+  }
+}
