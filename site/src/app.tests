@@ -1,5 +1,7 @@
 import test_tabs { css, open_tab, wait }
+import ./rules/club { BreedName, Club }
 import ./rules/helpers { classic, club_of }
+import ./rules/phrases { Phrase }
 import ./visits { current_year, open_club, ride_to }
 
 with test_tabs
@@ -76,4 +78,26 @@ test "starting over asks first" {
 test "a saved record that no player could have made opens the lobby" {
   tab = open_club(club_of(classic, [:strike(:merry_tail)]))
   expect tab.texts(css("h1")) == ["The Breed Standard"]
+}
+
+test "every room fits a phone, even with the longest name" {
+  club = club_of(Phrase.all[..5], [none, none, :strike(:shorter_nose), none, none])
+  tab = open_club(Club { ..club, breed: BreedName.of("W".repeat(30)) else panic("too long") })
+  tab.resize(360, 740)
+  for room in ["Show ring", "Stud book", "Portrait gallery"] {
+    tab.click(room)
+    expect not tab.overflows_horizontally(css("html"))
+  }
+
+  tab.click("New breed")
+  tab.click("Start over")
+  expect not tab.overflows_horizontally(css("html"))
+}
+
+test "clicking at random never breaks the page" {
+  set_time_limit(120s)
+  rides = each(1, 4)
+  tab = open_club(club_of(classic, List.filled(rides, none)))
+  tab.set_frame_rate(4)
+  tab.run_random_steps(60)
 }

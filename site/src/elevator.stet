@@ -42,7 +42,7 @@ pub action ascend(arriving: Club) {
 
   // If another tab has ridden in the meantime, its history stands.
   if state.club == departing {
-    state.save(arriving)
+    state.save(copy arriving)
     @revisited = none
     Window.scroll_to("top")
     await pass_the_years(champions)

@@ -57,6 +57,7 @@
 
   > .hint { margin-bottom: 8px; }
   td, th { height: auto; padding: 3px 6px; font-size: 0.85rem; white-space: nowrap; }
+  .link { white-space: nowrap; }
   tr:has([aria-current="true"]) { --row-background: #f3dfa9; }
 }
 

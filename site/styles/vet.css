@@ -40,3 +40,8 @@
   &.label-left text { text-anchor: end; }
   &.label-right text { text-anchor: start; }
 }
+
+/* A phone crops the stage, and the report just below has the same figures. */
+@media (max-width: 600px) {
+  .caliper text { display: none; }
+}

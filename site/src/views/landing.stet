@@ -91,7 +91,7 @@ view Stop(club: Club, book: Studbook, floor: Floor, edit room: Room) {
 
 fn start_over(club: Club) {
   is_sure = await dialog.confirm(
-    "Found a new breed?",
+    "Start a new breed?",
     detail: "The {club.breed}'s stud book and portraits will be thrown away.",
     accept: "Start over",
     is_destructive: true,
