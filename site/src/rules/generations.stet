@@ -61,6 +61,9 @@ pub fn Generation.place(self, dog: Dog) -> Int {
 pub fn Generation.bred(self, standard: Standard, edit rng: Rng) -> Generation {
   claim result.number == @number + 1 and result.standard == standard
   claim descends_from(result, self)
+  claim every dog in result.dogs {
+    dog.parents is some(parents) and @is_at_stud(parents.sire) and @is_at_stud(parents.dam)
+  }
 
   ranking = @ranking()
   sires = ranking.filter(dog => dog.id.is_male())
@@ -76,8 +79,19 @@ pub fn Generation.bred(self, standard: Standard, edit rng: Rng) -> Generation {
   Generation { number, standard, dogs }
 }
 
+// This dog is among the first few of its sex in the ranking.
+spec fn Generation.is_at_stud(self, id: DogId) -> Bool {
+  rivals = if id.is_male() {
+    @ranking().filter(dog => dog.id.is_male())
+  } else {
+    @ranking().filter(dog => not dog.id.is_male())
+  }
+
+  any i in 0..stud_count { i < rivals.size and rivals[i].id == id }
+}
+
 fn choose_stud(best_first: [Dog], edit rng: Rng) -> Dog {
-  claim best_first.has(result)
+  claim any i in 0..stud_count { i < best_first.size and best_first[i] == result }
 
   best_first[stud_tickets[rng.below(stud_tickets.size)]]
 }

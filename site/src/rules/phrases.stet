@@ -109,6 +109,41 @@ pub fn mark(phrase: Phrase, body: Traits) -> Int {
   }
 }
 
+// The traits that a phrase is about. Legs and noses are measured with a tape, so size comes into
+// it.
+spec fn is_about(phrase: Phrase, trait: Trait) -> Bool {
+  match phrase {
+    :shorter_nose | :noble_muzzle => trait is :muzzle
+    :brainy_head => trait is :skull
+    :soulful_eyes => trait is :eyes
+    :thoughtful_brow => trait is :skin
+    :framing_ears | :alert_ears => trait is :ears | :lift
+    :level_back => trait is :back | :slope
+    :compact_body => trait is :back
+    :sturdy_build | :elegant_outline => trait is :chest
+    :proud_carriage => trait is :neck
+    :lap_sized | :imposing => trait is :size
+    :legs_in_proportion => trait is :legs | :muzzle | :size
+    :long_stride | :low_stance => trait is :legs
+    :ready_to_spring => trait is :slope
+    :luxurious_coat => trait is :coat
+    :merry_tail => trait is :curl
+    :distinct_markings => trait is :spots
+    :rich_color => trait is :shade
+    :easy_breath | :sound_gait | :no_excess => true
+  }
+}
+
+// A judge can't reward or punish what a phrase doesn't mention, and that includes the dog's health.
+pub proof fn judges_see_only_what_is_written(phrase: Phrase, one: Traits, other: Traits) {
+  require phrase.topic != :health
+  require every trait: Trait {
+    if is_about(phrase, trait) { one.level(trait) == other.level(trait) }
+  }
+
+  claim mark(phrase, one) == mark(phrase, other)
+}
+
 fn most(body: Traits, trait: Trait) -> Int { body.level(trait) }
 
 fn least(body: Traits, trait: Trait) -> Int { full_marks - body.level(trait) }

@@ -50,6 +50,7 @@ pub fn Amendment.added(self) -> Phrase? {
 // This is none if the amendment names a clause that isn't there, repeats one that is, or would
 // leave too many clauses or too few.
 pub fn Standard.amended(self, amendment: Amendment) -> Standard? {
+  claim (result is not none) == @admits(amendment)
   claim if result is some(after) { is_amended_by(self, after, amendment) }
 
   var clauses = @clauses
@@ -61,6 +62,14 @@ pub fn Standard.amended(self, amendment: Amendment) -> Standard? {
   }
 
   Standard.of(clauses)
+}
+
+spec fn Standard.admits(self, amendment: Amendment) -> Bool {
+  match amendment {
+    :add(phrase) => not @clauses.has(phrase) and @clauses.size < max_clauses
+    :strike(phrase) => @clauses.has(phrase) and @clauses.size > 1
+    :reword(from, to) => @clauses.has(from) and not @clauses.has(to)
+  }
 }
 
 // At most one clause goes and at most one comes, and they're the ones that the amendment names.

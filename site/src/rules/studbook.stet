@@ -27,6 +27,11 @@ pub type Studbook {
   claim every number in 1..@generations.size {
     descends_from(@generations[number], @generations[number - 1])
   }
+  // The standard only changes just after a stop.
+  claim every number in 1..@generations.size {
+    (number - 1) % generations_per_ride == 0
+      or @generations[number].standard == @generations[number - 1].standard
+  }
   // Nothing that has been recorded ever changes.
   claim every method { @generations.starts_with(old @generations) }
 
