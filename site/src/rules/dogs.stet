@@ -51,5 +51,6 @@ fn varied(level: Level, spread: Int, edit rng: Rng) -> Level {
   require 0 <= spread <= 2 * top_level
   claim level - spread <= result <= level + spread
 
-  (level + rng.between(-spread, spread)).clamp(0, top_level)
+  // Saved clubs are replayed, and `below` gives the same numbers in every release of Stet.
+  (level - spread + rng.below(2 * spread + 1)).clamp(0, top_level)
 }
