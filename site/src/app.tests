@@ -15,6 +15,7 @@ test "signing the standard starts a ride past each champion, to 1945" {
   expect tab.texts(css(".passing")) == ["Champion of 1935"]
   wait(3s)
   expect tab.count(css(".elevator")) == 0 and current_year(tab) == "1945"
+  expect tab.is_focused(css(".ring h2"))
 }
 
 test "the century ends at 2025" {

@@ -49,6 +49,10 @@ pub action ascend(arriving: Club) {
   }
 
   @journey = none
+
+  // The button that began the ride has been left on the floor below.
+  await next_draw()
+  Window.focus("in-the-ring")
 }
 
 fn pass_the_years(champions: [Dog]) {

@@ -4,7 +4,7 @@
 
   > header { flex-wrap: wrap; align-items: center; margin: 0; padding: 8px 18px; }
   hgroup { display: flex; flex-wrap: wrap; align-items: baseline; gap: 0 12px; }
-  h2 { font-size: 1.55rem; }
+  h2 { font-size: 1.55rem; outline: none; }
 
   .segmented { background: #e2d3ab; }
   .segmented button { font-weight: 600; color: var(--ink); }

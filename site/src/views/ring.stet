@@ -35,7 +35,7 @@ pub view Ring(show: Generation, dog: Dog, ghost: Dog?, on.choose: Entry) {
     <Lineup show={show} chosen={dog.id.entry} on.choose={on.choose(value)}/>
     <header>
       <hgroup>
-        <h2>{name_of(dog.id)}</h2>
+        <h2 id="in-the-ring" tabindex="-1">{name_of(dog.id)}</h2>
         <p class="hint">{standing(show, dog)}</p>
       </hgroup>
       <div class="segmented" role="group" aria-label="What to watch">
