@@ -15,11 +15,11 @@
 
 .arena { position: relative; }
 .apparition { opacity: 0.42; filter: grayscale(1) brightness(1.35); }
-.remark { font: italic 700 72px var(--serif); text-anchor: middle; fill: var(--trouble); stroke: #fff; stroke-width: 16; stroke-linejoin: round; paint-order: stroke; }
+.remark { font-family: var(--serif); font-style: italic; font-weight: 700; text-anchor: middle; fill: var(--trouble); stroke: #fff; stroke-width: 0.22em; stroke-linejoin: round; paint-order: stroke; }
 
 .commentary {
   position: absolute;
-  top: 10px;
+  bottom: 8px;
   left: 12px;
   max-width: calc(100% - 24px);
   margin: 0;
@@ -76,5 +76,6 @@
 
 @media (max-width: 600px) {
   .stage { aspect-ratio: 1.45; }
+  .commentary { position: static; max-width: none; padding: 8px 14px; border-radius: 0; }
   .panel.ring > header { padding: 8px 14px; }
 }

@@ -36,7 +36,13 @@ pub view Attempt(course: Course, dog: Dog, ghost: Dog?) {
 
   <svg
     class="stage course-{course.name}"
-    viewBox={stage_frame(target.x + 150.0, @height, floor: target.y + 60.0).view_box()}
+    viewBox={
+      stage_frame(
+        target.x + 150.0,
+        @height,
+        floor: target.y + if course == :stairs { 40.0 } else { -20.0 },
+      ).view_box()
+    }
     preserveAspectRatio="xMidYMax slice"
     role="img"
     aria-label="{name_of(dog.id)} {if course == :stairs { "on the stairs" } else { "after the ball" }}"
@@ -55,9 +61,13 @@ pub view Attempt(course: Course, dog: Dog, ghost: Dog?) {
       }
     }
     if ghost is some(first) {
-      <g class="apparition"><Runner dog={first} course={course} elapsed={@elapsed}/></g>
+      <g class="apparition" font-size={0.06 * @height}>
+        <Runner dog={first} course={course} elapsed={@elapsed}/>
+      </g>
     }
-    <g class="contestant"><Runner dog={dog} course={course} elapsed={@elapsed}/></g>
+    <g class="contestant" font-size={0.06 * @height}>
+      <Runner dog={dog} course={course} elapsed={@elapsed}/>
+    </g>
   </svg>
   <p class="commentary" class.over={@is_over} role="status">
     if @is_over {
