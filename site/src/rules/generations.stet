@@ -46,7 +46,7 @@ spec fn Generation.stands_before(self, one: Dog, other: Dog) -> Bool {
 }
 
 pub fn Generation.champion(self) -> Dog {
-  claim @dogs.has(result)
+  claim @dogs.has(result) and result == @ranking()[0]
   claim every dog in @dogs { @points(dog) <= @points(result) }
 
   @ranking()[0]

@@ -33,3 +33,12 @@ test "the plaques record the exaggeration, the trouble, the amendment and the re
   expect tab.texts(css(".cured")).count(it => it.starts_with("Recovered: muzzle")) == 1
   expect tab.texts(css(".receding")).any(it => it.contains("nose"))
 }
+
+test "a recovery gives the proportion as it now is" {
+  tab = open_club(club_of([:shorter_nose], repented))
+  sitters = portraits(book_of([:shorter_nose], repented).generations)
+  body = sitters.first_where(it => it.cured.has(:smothered))?.dog.body else panic("no recovery")
+  percent = measure(body, :fold) * 100 / measure(body, :muzzle)
+  tab.click("Portrait gallery")
+  expect tab.texts(css(".gallery > ol .cured")).has("Recovered: skin fold {percent}% of muzzle")
+}

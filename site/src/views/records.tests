@@ -58,3 +58,15 @@ test "a name in the results opens that dog's pedigree" {
   tab.click(css(".results button", text: last))
   expect tab.is_visible("The pedigree of {last}")
 }
+
+test "a pedigree counts its founders, and shades the dogs that it has twice" {
+  tab = open_club(club_of(classic, [none]))
+  book = book_of(classic, [none])
+  founders = Set.of(pedigree(book, book.at(1).champion().id, 10)[10]).size
+  tab.click("Stud book")
+  expect tab.has_text(css(".lineage"), "descends from {founders} of the 24 foundation dogs")
+
+  names = tab.texts(css(".pedigree .name"))
+  repeated = names.filter(name => names.count(other => other == name) > 1)
+  expect not repeated.is_empty() and tab.texts(css(".pedigree .repeated .name")) == repeated
+}

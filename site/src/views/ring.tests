@@ -1,4 +1,6 @@
 import test_tabs { css }
+import ../art/skeleton { Skeleton }
+import ../art/torso { trunk }
 import ../rules/helpers { book_of, classic, club_of }
 import ../rules/phrases { Phrase }
 import ../visits { open_club }
@@ -33,4 +35,18 @@ test "an earlier floor shows the standard of its own year" {
   expect tab.texts(css(".scorecard .words"))
     == ["a shorter nose", "a level back", "legs in proportion"]
   expect tab.is_visible("The standard of 1945") and tab.is_visible("Champion of 1945")
+}
+
+test "a dog's place is one more than the number with shorter noses" {
+  tab = open_club(club_of([:shorter_nose], [none]))
+  noses = book_of([:shorter_nose], [none]).at(1).dogs.map(dog => dog.body.level(:muzzle)).sorted()
+  expect tab.texts(css(".lineup .place"))
+    == noses.map(nose => "{1 + noses.count(other => other < nose)}")
+}
+
+test "the dog that's drawn in the ring is the one that was chosen" {
+  tab = open_club(club_of(classic, [none]))
+  tab.click(css(".lineup li:nth-child(7) button"))
+  dog = book_of(classic, [none]).at(1).ranking()[6]
+  expect tab.attribute(css(".stage clipPath path"), "d") == trunk(Skeleton(dog.body))
 }

@@ -52,3 +52,13 @@ test "another dog starts the course from the beginning, and a finding brings it 
   tab.click(css(".report li:first-child button"))
   expect tab.count(css(".commentary")) == 0 and tab.count(css(".caliper")) == 2
 }
+
+test "the ghost runs its own race, and finishes while its descendant is stuck" {
+  tab = open_club(club_of(classic, [none, none]))
+  tab.set_frame_rate(10)
+  tab.click("Try the stairs")
+  wait(15s)
+  expect commentary(tab).starts_with("Gives up after 3 of 6 stairs")
+  expect tab.attribute(css(".apparition > g"), "transform")?.ends_with(" -900.0)") == true
+  expect tab.attribute(css(".contestant > g"), "transform")?.ends_with(" -900.0)") == false
+}

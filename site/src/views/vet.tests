@@ -41,3 +41,16 @@ test "each trouble is listed with the dog's own lengths, and can be measured on 
   tab.click(css(".report li:nth-child(2) button"))
   expect tab.texts(css(".caliper text")) == ["leg {centimeters(legs)}", "back {centimeters(back)}"]
 }
+
+test "a caliper is drawn as long as its label says" with test_tabs {
+  tab = open_club(club_of([:lap_sized], [none, none]))
+  body = book_of([:lap_sized], [none, none]).at(2).champion().body
+  tab.click(css(".report li:last-child button"))
+  expect tab.texts(css(".caliper text"))[0] == "stair 15.0 cm"
+
+  // Both calipers stand on the floor, so the top of each is the end of its first line.
+  for (side, length) in [("left", 150), ("right", measure(body, :legs))] {
+    path = tab.attribute(css(".caliper.label-{side} .halo"), "d") else panic("no caliper")
+    expect path.split('M').list()[1].ends_with(" -{length}.0")
+  }
+}
