@@ -1,8 +1,17 @@
-import test_tabs { css }
-import ../rules/helpers { book_of, club_of }
+import test_tabs { BrowserTab, css }
+import ../rules/helpers { book_of, classic, club_of }
+import ../rules/standard { Amendment }
 import ../visits { open_club }
 
 with test_tabs
+
+const repented: List<Amendment?> = [none, none, :reword(:shorter_nose, :no_excess)]
+
+fn news(tab: BrowserTab) -> List<Text> {
+  reasons = tab.texts(css(".news li .hint"))
+  listed = tab.texts(css(".news li strong"))
+  List.filled_by(listed.size, i => "{listed[i]}: {reasons[i]}")
+}
 
 test "the news says what was asked for, and what came with it" {
   tab = open_club(club_of([:shorter_nose], [none]))
@@ -23,4 +32,42 @@ test "the news goes by the standard as it was amended" {
   tab = open_club(club_of([:shorter_nose], [none, :reword(:shorter_nose, :noble_muzzle)]))
   expect tab.texts(css(".news h2")) == ["Since 1945"]
   expect tab.texts(css(".news .rewarded strong")) == ["longer nose"]
+}
+
+test "“nothing to excess” is named for each change back toward a farm dog" {
+  tab = open_club(club_of([:shorter_nose], repented, seed: 2))
+  listed = [
+    "higher ear set", "smaller head", "more markings", "shorter legs", "larger size",
+    "smaller eyes", "tighter skin", "longer nose",
+  ]
+  expect news(tab) == listed.map(change => "{change}: Rewarded by “nothing to excess”.")
+}
+
+test "a trait that passes the farm dog's and ends farther from it was only dragged along" {
+  tab = open_club(club_of([:shorter_nose], repented + [none, none]))
+  expect news(tab)
+    == ["longer nose: Rewarded by “nothing to excess”.", "smaller eyes: Dragged along by the nose."]
+}
+
+test "“nothing to excess” shares the credit with the other clauses" {
+  tab = open_club(club_of(classic, repented))
+  expect news(tab) == [
+    "longer back: Rewarded by “a level back”.",
+    "longer nose: Rewarded by “nothing to excess” and “legs in proportion”.",
+    "longer legs: Rewarded by “nothing to excess” and “legs in proportion”.",
+    "shorter neck: Rewarded by “nothing to excess”.",
+    "straighter tail: Rewarded by “nothing to excess”.",
+  ]
+}
+
+test "each of the classic three is named for its own work" {
+  tab = open_club(club_of(classic, [none, none]))
+  expect news(tab) == [
+    "shorter legs: Rewarded by “legs in proportion”.",
+    "shorter nose: Rewarded by “a shorter nose” and “legs in proportion”.",
+    "longer back: Rewarded by “a level back”.",
+    "bigger eyes: Dragged along by the nose.",
+    "looser skin: Dragged along by the nose.",
+    "heavier build: Dragged along by the legs.",
+  ]
 }
