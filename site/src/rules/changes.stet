@@ -20,6 +20,23 @@ pub fn typical(generation: Generation) -> Traits {
 // The changes that a visitor would notice, largest first, under the standard that brought them
 // about.
 pub fn changes(before: Traits, after: Traits, standard: Standard) -> List<Change> {
+  // What "nothing to excess" asks for is never called unasked for or dragged along.
+  claim every change in result {
+    if standard.clauses.has(:no_excess) and change.is_toward_farm_dog() {
+      change.reason is :rewarded(_)
+    }
+  }
+
+  // It's named for all of those changes, and for no other.
+  claim every change in result {
+    change.names(:no_excess) == (standard.clauses.has(:no_excess) and change.is_toward_farm_dog())
+  }
+
+  // The levels that those claims go by are the breed's own.
+  claim every change in result {
+    change.from == before.level(change.trait) and change.to == after.level(change.trait)
+  }
+
   noticed = Trait.all.filter(trait => shift(before, after, trait).abs() >= 3 * trait.spread / 2)
   noticed.sorted_by(trait => -shift(before, after, trait).abs()).map(trait => Change {
     trait,
@@ -27,6 +44,14 @@ pub fn changes(before: Traits, after: Traits, standard: Standard) -> List<Change
     to: after.level(trait),
     reason: reason_for(trait, before, after, standard),
   })
+}
+
+spec fn Change.is_toward_farm_dog(self) -> Bool {
+  (@to - @trait.ordinary).abs() < (@from - @trait.ordinary).abs()
+}
+
+spec fn Change.names(self, phrase: Phrase) -> Bool {
+  @reason is :rewarded(phrases) and phrases.has(phrase)
 }
 
 fn shift(before: Traits, after: Traits, trait: Trait) -> Int {

@@ -27,6 +27,36 @@ test "a small change isn't worth a mention" {
   expect explained(ordinary().changing(:muzzle, 429), [:shorter_nose]).size == 1
 }
 
+// These go by the tape, so a listed change can gain them a few tenths of a mark, or only rounding.
+const measured: List<Phrase> = [:legs_in_proportion, :easy_breath, :sound_gait]
+
+// A phrase that spreads its marks over several traits gives little for any one of them.
+test "a phrase is named for the smallest listed change that it gives marks for" {
+  (phrase, trait) = (each(Phrase.all.filter(it => not measured.has(it))), each(Trait.all))
+  standard = Standard.of([phrase]) else panic("not a standard")
+  step = 3 * trait.spread / 2
+  for level in [trait.ordinary - step, trait.ordinary + step] {
+    strayed = ordinary().changing(trait, level)
+    for (before, after) in [(ordinary(), strayed), (strayed, ordinary())] {
+      is_better = mark(phrase, after) > mark(phrase, before)
+      expect changes(before, after, standard).map(change => change.reason)
+        == [if is_better { :rewarded([phrase]) } else { :unasked }]
+    }
+  }
+}
+
+test "a phrase that goes by the tape is named for a gain of 1.5 marks, and not for less" {
+  (phrase, trait) = (each(measured), each(Trait.all))
+  standard = Standard.of([phrase]) else panic("not a standard")
+  for level in 0..=1000 {
+    before = ordinary().changing(trait, level)
+    is_named = mark(phrase, ordinary()) - mark(phrase, before) >= 15
+    for change in changes(before, ordinary(), standard) {
+      expect change.reason == if is_named { :rewarded([phrase]) } else { :unasked }
+    }
+  }
+}
+
 test "the typical dog is the average of its generation" {
   show = book_of([:shorter_nose], []).at(0)
   total = show.dogs.sum(dog => dog.body.level(:legs))
