@@ -29,7 +29,8 @@ pub fn changes(before: Traits, after: Traits, standard: Standard) -> List<Change
 
   // It's named for all of those changes, and for no other.
   claim every change in result {
-    change.names(:no_excess) == (standard.clauses.has(:no_excess) and change.is_toward_farm_dog())
+    change.reason.names(:no_excess)
+      == (standard.clauses.has(:no_excess) and change.is_toward_farm_dog())
   }
 
   // The levels that those claims go by are the breed's own.
@@ -50,8 +51,8 @@ spec fn Change.is_toward_farm_dog(self) -> Bool {
   (@to - @trait.ordinary).abs() < (@from - @trait.ordinary).abs()
 }
 
-spec fn Change.names(self, phrase: Phrase) -> Bool {
-  @reason is :rewarded(phrases) and phrases.has(phrase)
+spec fn Reason.names(self, phrase: Phrase) -> Bool {
+  self is :rewarded(phrases) and phrases.has(phrase)
 }
 
 fn shift(before: Traits, after: Traits, trait: Trait) -> Int {
@@ -59,6 +60,9 @@ fn shift(before: Traits, after: Traits, trait: Trait) -> Int {
 }
 
 fn reason_for(trait: Trait, before: Traits, after: Traits, standard: Standard) -> Reason {
+  claim result.names(:no_excess)
+    == (standard.clauses.has(:no_excess) and after.excess(trait) < before.excess(trait))
+
   phrases = rewarding(trait, before, after, standard)
   if not phrases.is_empty() { return :rewarded(phrases) }
 
@@ -75,10 +79,14 @@ fn reason_for(trait: Trait, before: Traits, after: Traits, standard: Standard) -
   reason
 }
 
-// The clauses under which the breed would lose marks if this one trait went back to how it was.
+// The clauses that get the credit for the change in one trait, in the standard's order.
 fn rewarding(trait: Trait, before: Traits, after: Traits, standard: Standard) -> List<Phrase> {
   undone = after.changing(trait, before.level(trait))
-  standard.clauses.filter(phrase => mark(phrase, after) - mark(phrase, undone) >= least_gain)
+  standard.clauses.filter(phrase => match phrase {
+    // Its marks are spread over every trait and stop at zero, so they can hide a large change.
+    :no_excess => after.excess(trait) < before.excess(trait)
+    else => mark(phrase, after) - mark(phrase, undone) >= least_gain
+  })
 }
 
 // Such as "shorter nose".

@@ -27,6 +27,31 @@ test "a small change isn't worth a mention" {
   expect explained(ordinary().changing(:muzzle, 429), [:shorter_nose]).size == 1
 }
 
+fn moderated(before: Traits, after: Traits) -> List<(Trait, Reason)> {
+  standard = Standard.of([:no_excess]) else panic("not a standard")
+  changes(before, after, standard).map(change => (change.trait, change.reason))
+}
+
+test "a trait that passes the farm dog's is only rewarded if it ends nearer" {
+  (before, credited) = (ordinary().changing(:neck, 350), Reason.rewarded([:no_excess]))
+  expect moderated(before, before.changing(:neck, 151)) == [(:neck, credited)]
+  expect moderated(before, before.changing(:neck, 150)) == [(:neck, :unasked)]
+}
+
+test "a step back is rewarded even while “nothing to excess” gives the breed no marks" {
+  before = Traits.from(_ => 1000)
+  after = before.changing(:neck, 900)
+  expect mark(:no_excess, after) == 0
+  expect moderated(before, after) == [(:neck, :rewarded([:no_excess]))]
+}
+
+test "a trait that came nearer a farm dog's drags a linked one, even if it isn't listed itself" {
+  before = ordinary().changing(:muzzle, 280)
+  after = before.changing(:eyes, 200)
+  expect moderated(before, after.changing(:muzzle, 320)) == [(:eyes, :dragged(:muzzle))]
+  expect moderated(before, after) == [(:eyes, :unasked)]
+}
+
 // These go by the tape, so a listed change can gain them a few tenths of a mark, or only rounding.
 const measured: List<Phrase> = [:legs_in_proportion, :easy_breath, :sound_gait]
 

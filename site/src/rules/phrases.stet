@@ -169,6 +169,6 @@ fn soundness(body: Traits, function: Function) -> Int {
 fn moderation(body: Traits) -> Int {
   claim 0 <= result <= full_marks
 
-  excess = Trait.all.sum(trait => (body.level(trait) - trait.ordinary).abs())
+  excess = Trait.all.sum(trait => body.excess(trait))
   max(0, full_marks - excess / 6)
 }

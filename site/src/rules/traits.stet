@@ -38,6 +38,9 @@ pub fn Traits.from(level_of: fn(Trait) -> Level) -> Traits {
 
 pub fn Traits.level(self, trait: Trait) -> Level { @levels[Int(trait)] }
 
+// How far a trait is from an ordinary farm dog's, on either side.
+pub fn Traits.excess(self, trait: Trait) -> Int { (@level(trait) - trait.ordinary).abs() }
+
 // The same traits, but for one.
 pub fn Traits.changing(self, changed: Trait, level: Level) -> Traits {
   Traits.from(trait => if trait == changed { level } else { @level(trait) })
