@@ -30,7 +30,9 @@ test "the plaques record the exaggeration, the trouble, the amendment and the re
   expect tab.count(css(".gallery .wording")) == 1
   expect tab.texts(css(".gallery > ol > li:nth-child(5) .wording"))
     == ["For “a shorter nose”, read “nothing to excess”."]
-  expect tab.texts(css(".cured")).count(it => it.starts_with("Recovered: muzzle")) == 1
+  expect tab.texts(css(".cured"))
+      .count(it => it.starts_with("Recovered from “Snores while awake”: muzzle"))
+    == 1
   expect tab.texts(css(".receding")).any(it => it.contains("nose"))
 }
 
@@ -40,5 +42,17 @@ test "a recovery gives the proportion as it now is" {
   body = sitters.first_where(it => it.cured.has(:smothered))?.dog.body else panic("no recovery")
   percent = measure(body, :fold) * 100 / measure(body, :muzzle)
   tab.click("Portrait gallery")
-  expect tab.texts(css(".gallery > ol .cured")).has("Recovered: skin fold {percent}% of muzzle")
+  expect tab.texts(css(".gallery > ol .cured"))
+    .has("Recovered from “Skin folds over the nostrils”: skin fold {percent}% of muzzle")
+}
+
+test "a recovery says what from" {
+  tab = open_club(club_of([:shorter_nose], repented))
+  tab.click("Portrait gallery")
+  expect tab.texts(css(".gallery > ol > li:has(.cured) figcaption"))
+    == ["Edith XII, 1995", "Philippa XV, 2015"]
+  expect tab.texts(css(".gallery > ol .cured")) == [
+    "Recovered from “Skin folds over the nostrils”: skin fold 28% of muzzle",
+    "Recovered from “Snores while awake”: muzzle 41% of skull",
+  ]
 }
