@@ -1,6 +1,7 @@
 import test_tabs { css }
 import ../rules/anatomy { measure }
 import ../rules/helpers { book_of, club_of }
+import ../rules/phrases { Phrase }
 import ../visits { open_club }
 
 with test_tabs
@@ -55,4 +56,26 @@ test "a recovery says what from" {
     "Recovered from “Skin folds over the nostrils”: skin fold 28% of muzzle",
     "Recovered from “Snores while awake”: muzzle 41% of skull",
   ]
+}
+
+test "each trouble that leaves the plaques is named as a recovery, in the same words" {
+  clauses: List<Phrase> = each(
+    [:shorter_nose, :level_back, :low_stance, :framing_ears, :luxurious_coat],
+    [:elegant_outline, :proud_carriage, :brainy_head, :ready_to_spring, :lap_sized],
+  )
+  tab = open_club(club_of(clauses, [
+    none,
+    :reword(clauses[0], :no_excess),
+    :reword(clauses[1], :sound_gait),
+    :reword(clauses[2], :easy_breath),
+    :strike(clauses[3]),
+  ]))
+  tab.click("Portrait gallery")
+  expect tab.count(css(".gallery > ol .cured")) >= 3
+  for plaque in 2..=11 {
+    had = tab.texts(css(".gallery > ol > li:nth-child({plaque - 1}) .ailing strong"))
+    has = tab.texts(css(".gallery > ol > li:nth-child({plaque}) .ailing strong"))
+    expect tab.texts(css(".gallery > ol > li:nth-child({plaque}) .cured strong"))
+      == had.filter(it => not has.has(it)).map(it => "Recovered from “{it.cut(':').0}”:")
+  }
 }
