@@ -64,7 +64,7 @@ view Plaque(portrait: Portrait, amendment: Amendment?) {
       for ailment in portrait.cured {
         <li class="cured">
           <Icon name={icons.heart}/>
-          <strong>"Recovered: "</strong>
+          <strong>"Recovered from “{complaint(ailment)}”: "</strong>
           {brief_cause(ailment, proportion(portrait.dog.body, ailment))}
         </li>
       }
