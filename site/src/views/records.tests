@@ -1,9 +1,15 @@
 import test_tabs { BrowserTab, css }
 import ../rules/helpers { book_of, classic, club_of }
+import ../rules/phrases { Phrase }
 import ../rules/standard { Amendment }
 import ../visits { open_club }
 
 with test_tabs
+
+const century: List<Amendment?> = [none, none, none, none, none]
+
+// A select cuts its words short without overflowing, so only its width shows that it has.
+fn year_width(tab: BrowserTab) -> F64 { tab.bounding_box("Year of the show").width }
 
 fn column(tab: BrowserTab, number: Int) -> List<Text> {
   tab.texts(css(".results tbody tr > :nth-child({number})"))
@@ -69,4 +75,23 @@ test "a pedigree counts its founders, and shades the dogs that it has twice" {
   names = tab.texts(css(".pedigree .name"))
   repeated = names.filter(name => names.count(other => other == name) > 1)
   expect not repeated.is_empty() and tab.texts(css(".pedigree .repeated .name")) == repeated
+}
+
+test "the Puppies column is whole beside a sire with a long name" {
+  tab = open_club(club_of(classic, century, seed: 3))
+  tab.resize(1280, 900)
+  tab.click("Stud book")
+  expect column(tab, 4).has("Wellington XVII") and column(tab, 6) == List.filled(24, "not yet")
+  expect not tab.overflows_horizontally(css("html, .results, .data-table"))
+}
+
+test "on a phone, the year is whole beside a long heading" {
+  clauses: List<Phrase> = [:luxurious_coat, :framing_ears, :thoughtful_brow, :low_stance]
+  tab = open_club(club_of(clauses, century, seed: 7))
+  tab.resize(1280, 900)
+  tab.click("Stud book")
+  whole = year_width(tab)
+  tab.resize(390, 800)
+  expect tab.is_visible("The pedigree of Winston XVII")
+  expect year_width(tab) == whole
 }
