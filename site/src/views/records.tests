@@ -95,3 +95,39 @@ test "on a phone, the year is whole beside a long heading" {
   expect tab.is_visible("The pedigree of Winston XVII")
   expect year_width(tab) == whole
 }
+
+// Above a phone's width, the results have to fit without scrolling too.
+fn is_cut_off(tab: BrowserTab, width: Int) -> Bool {
+  tab.overflows_horizontally(css("html, .records :is(.panel, header, h2, p, button, th, td)"))
+    or (width >= 640 and tab.overflows_horizontally(css(".results .data-table")))
+}
+
+test "nothing is cut off in any show of a century" {
+  set_time_limit(120s)
+  width = each(390, 1280)
+  tab = open_club(club_of(classic, century, seed: 3))
+  tab.resize(1280, 900)
+  tab.click("Stud book")
+  whole = year_width(tab)
+  tab.resize(width, 900)
+  for number in 0..=50 {
+    tab.type("Year of the show", "{year_of(number)}")
+    expect not is_cut_off(tab, width) and year_width(tab) == whole
+  }
+}
+
+test "the longest name is whole as a dog, a sire and an ancestor, in a window of any width" {
+  set_time_limit(120s)
+  (year, name) = each((1999, "Wellington XIII"), (2025, "Bertie XVII"), (1993, "Monty XII"))
+  tab = open_club(club_of(classic, century, seed: 3))
+  tab.resize(1280, 900)
+  tab.click("Stud book")
+  tab.type("Year of the show", "{year}")
+  tab.click(css(".results button", text: name))
+  expect tab.has_text(css(".pedigree"), "Wellington")
+  whole = year_width(tab)
+  for width in 360..=1400 by 20 {
+    tab.resize(width, 900)
+    expect not is_cut_off(tab, width) and year_width(tab) == whole
+  }
+}
