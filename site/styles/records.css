@@ -1,5 +1,6 @@
-.records { display: grid; grid-template-columns: minmax(0, 7fr) minmax(0, 5.4fr); align-items: start; gap: 20px; }
-.records select { width: auto; }
+/* Long names widen the results, and the pedigree gives way. */
+.records { display: grid; grid-template-columns: minmax(0, 7fr) minmax(min-content, 5.4fr); align-items: start; gap: 20px; }
+.records select { flex: none; width: auto; }
 .records h2 { outline: none; }
 
 .pedigree {
@@ -61,7 +62,7 @@
   tr:has([aria-current="true"]) { --row-background: #f3dfa9; }
 }
 
-@media (max-width: 1000px) {
+@media (max-width: 1200px) {
   .records { grid-template-columns: minmax(0, 1fr); }
 }
 

@@ -99,7 +99,7 @@ test "on a phone, the year is whole beside a long heading" {
 // Above a phone's width, the results have to fit without scrolling too.
 fn is_cut_off(tab: BrowserTab, width: Int) -> Bool {
   tab.overflows_horizontally(css("html, .records :is(.panel, header, h2, p, button, th, td)"))
-    or (width >= 640 and tab.overflows_horizontally(css(".results .data-table")))
+    or (width > 600 and tab.overflows_horizontally(css(".results .data-table")))
 }
 
 test "nothing is cut off in any show of a century" {
