@@ -1,10 +1,19 @@
-import test_tabs { BrowserTab, css, wait }
+import test_tabs { BrowserTab, becomes_true, css, wait }
 import ../rules/helpers { book_of, classic, club_of }
+import ../rules/phrases { Phrase }
 import ../visits { open_club }
 
 with test_tabs
 
 fn commentary(tab: BrowserTab) -> Text { tab.texts(css(".commentary")).join("") }
+
+fn is_remark_in_picture(tab: BrowserTab) -> Bool {
+  (picture, words) = (tab.bounding_box(css(".stage")), tab.bounding_box(css(".remark")))
+  picture.x <= words.x
+    and words.x + words.width <= picture.x + picture.width
+    and picture.y <= words.y
+    and words.y + words.height <= picture.y + picture.height
+}
 
 test "a founder climbs the stairs alone, and can do it again" {
   tab = open_club(club_of(classic, []))
@@ -61,4 +70,28 @@ test "the ghost runs its own race, and finishes while its descendant is stuck" {
   expect commentary(tab).starts_with("Gives up after 3 of 6 stairs")
   expect tab.attribute(css(".apparition > g"), "transform")?.ends_with(" -900.0)") == true
   expect tab.attribute(css(".contestant > g"), "transform")?.ends_with(" -900.0)") == false
+}
+
+test "a tall dog's “no more” is inside the picture" {
+  clauses: List<Phrase> = [
+    :ready_to_spring, :sturdy_build, :merry_tail, :distinct_markings, :rich_color,
+  ]
+  tab = open_club(club_of(clauses, [none, none, none, none, none], seed: 7))
+  tab.resize(1280, 900)
+  tab.set_frame_rate(10)
+  tab.click("Try the stairs")
+  wait(6s)
+  expect tab.texts(css("#in-the-ring")) == ["Mungo XVII"]
+  expect commentary(tab).starts_with("Gives up after 5 of 6 stairs")
+  expect tab.texts(css(".remark")) == ["no more"] and is_remark_in_picture(tab)
+}
+
+test "a tall dog's “huff… huff…” is inside the picture" {
+  width = each(390, 1280)
+  tab = open_club(club_of([:shorter_nose, :long_stride], [none, none, none, none, none]))
+  tab.resize(width, 900)
+  tab.set_frame_rate(10)
+  tab.click("Try the stairs")
+  expect becomes_true(10s, () => tab.count(css(".remark")) == 1)
+  expect tab.texts(css(".remark")) == ["huff… huff…"] and is_remark_in_picture(tab)
 }
