@@ -2,7 +2,8 @@
 import math { pi }
 import ../rules/anatomy { stair_height }
 import ../rules/trials { Course, meters_per_stretch, stages }
-import ./geometry { Point, point }
+import ./geometry { Frame, Point, point }
+import ./hall { stage_frame }
 import ./skeleton { Skeleton }
 
 const tread = 300.0
@@ -13,6 +14,9 @@ const throw_length = stretch * last_stage / 2.0
 const flight_time = 1200.0
 
 pub const ball_radius = 36.0
+
+// The size of a remark's letters, as a share of the picture's height.
+pub const remark_size = 0.06
 
 // `at` is the spot on the ground below the middle of the dog, and `tilt` lifts its front, in
 // degrees.
@@ -57,9 +61,28 @@ fn after_ball(dog: Skeleton, progress: F64) -> Position {
 fn stride(dog: Skeleton) -> F64 { (2.6 * dog.legs + 260.0) * dog.scale }
 
 // The camera follows the dog, but not its hops.
-pub fn camera_target(course: Course, position: Position) -> Point {
+fn camera_target(course: Course, position: Position) -> Point {
   if course == :fetch { return position.at }
   point(position.at.x, -rise * (position.at.x / tread + 0.2).clamp(0.0, last_stage))
+}
+
+// What the camera shows, in a picture of this height.
+pub fn picture(course: Course, position: Position, height: F64) -> Frame {
+  target = camera_target(course, position)
+  stage_frame(
+    target.x + 150.0,
+    height,
+    floor: target.y + if course == :stairs { 40.0 } else { -20.0 },
+  )
+}
+
+pub fn picture_height(dog: Skeleton) -> F64 {
+  max(max(1.5 * dog.bounds().height, 0.9 * dog.bounds().width), 1150.0)
+}
+
+// Where the line of a remark is, measured from the ground below the dog.
+pub fn remark_y(dog: Skeleton, position: Position) -> F64 {
+  dog.bounds().top - 30.0 - 5.0 * position.tilt
 }
 
 // The ball bounces to a stop just under where the dog's nose will be.

@@ -1,8 +1,10 @@
 // A dog's attempt at a course, played out beside the ghost of the club's first champion.
 import math { tau }
-import ../art/courses { Stairs, ball, ball_radius, camera_target, position }
+import ../art/courses {
+  Stairs, ball, ball_radius, picture, picture_height, position, remark_size, remark_y,
+}
 import ../art/figure { Figure }
-import ../art/hall { Hall, Judge, stage_frame }
+import ../art/hall { Hall, Judge }
 import ../art/head { Mouth }
 import ../art/skeleton { Skeleton }
 import ../art/torso { Gait }
@@ -16,7 +18,7 @@ pub view Attempt(course: Course, dog: Dog, ghost: Dog?) {
 
   live trial = attempt(course, dog.body)
   live bones = Skeleton(dog.body)
-  live height = max(max(1.5 * @bones.bounds().height, 0.9 * @bones.bounds().width), 1150.0)
+  live height = picture_height(@bones)
   live is_over = @elapsed >= F64(@trial.time())
 
   task play {
@@ -32,17 +34,10 @@ pub view Attempt(course: Course, dog: Dog, ghost: Dog?) {
   }
 
   place = position(course, @bones, @trial.after(@elapsed).progress)
-  target = camera_target(course, place)
 
   <svg
     class="stage course-{course.name}"
-    viewBox={
-      stage_frame(
-        target.x + 150.0,
-        @height,
-        floor: target.y + if course == :stairs { 40.0 } else { -20.0 },
-      ).view_box()
-    }
+    viewBox={picture(course, place, @height).view_box()}
     preserveAspectRatio="xMidYMax slice"
     role="img"
     aria-label="{name_of(dog.id)} {if course == :stairs { "on the stairs" } else { "after the ball" }}"
@@ -61,11 +56,11 @@ pub view Attempt(course: Course, dog: Dog, ghost: Dog?) {
       }
     }
     if ghost is some(first) {
-      <g class="apparition" font-size={0.06 * @height}>
+      <g class="apparition" font-size={remark_size * @height}>
         <Runner dog={first} course={course} elapsed={@elapsed}/>
       </g>
     }
-    <g class="contestant" font-size={0.06 * @height}>
+    <g class="contestant" font-size={remark_size * @height}>
       <Runner dog={dog} course={course} elapsed={@elapsed}/>
     </g>
   </svg>
@@ -96,9 +91,9 @@ view Runner(dog: Dog, course: Course, elapsed: F64) {
       <Figure dog={dog} gait={Gait { phase: place.strides, swing }} mouth={mouth}/>
     </g>
     if now.doing == :resting {
-      <text class="remark" y={@bones.bounds().top - 30.0 - 5.0 * place.tilt}>"huff… huff…"</text>
+      <text class="remark" y={remark_y(@bones, place)}>"huff… huff…"</text>
     } else if now.doing == :done and not @trial.is_finished() {
-      <text class="remark" y={@bones.bounds().top - 30.0 - 5.0 * place.tilt}>"no more"</text>
+      <text class="remark" y={remark_y(@bones, place)}>"no more"</text>
     }
   </g>
 }
