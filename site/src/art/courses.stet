@@ -1,9 +1,9 @@
 // Where a dog and its ball are, at each point of a course.
 import math { pi }
 import ../rules/anatomy { stair_height }
-import ../rules/trials { Course, meters_per_stretch, stages }
+import ../rules/trials { Course, Trial, meters_per_stretch, stages }
 import ./geometry { Frame, Point, point }
-import ./hall { stage_frame }
+import ./hall { headroom, stage_frame }
 import ./skeleton { Skeleton }
 
 const tread = 300.0
@@ -62,22 +62,29 @@ fn stride(dog: Skeleton) -> F64 { (2.6 * dog.legs + 260.0) * dog.scale }
 
 // The camera follows the dog, but not its hops.
 fn camera_target(course: Course, position: Position) -> Point {
-  if course == :fetch { return position.at }
-  point(position.at.x, -rise * (position.at.x / tread + 0.2).clamp(0.0, last_stage))
+  if course == :fetch { return position.at.plus(150.0, -20.0) }
+  climbed = rise * (position.at.x / tread + 0.2).clamp(0.0, last_stage)
+  point(position.at.x + 150.0, 40.0 - climbed)
 }
 
 // What the camera shows, in a picture of this height.
 pub fn picture(course: Course, position: Position, height: F64) -> Frame {
   target = camera_target(course, position)
-  stage_frame(
-    target.x + 150.0,
-    height,
-    floor: target.y + if course == :stairs { 40.0 } else { -20.0 },
-  )
+  stage_frame(target.x, height, floor: target.y)
 }
 
-pub fn picture_height(dog: Skeleton) -> F64 {
-  max(max(1.5 * dog.bounds().height, 0.9 * dog.bounds().width), 1150.0)
+// A picture has room for the dog, and for its remarks wherever it stops for breath or gives up.
+pub fn picture_height(dog: Skeleton, trial: Trial) -> F64 {
+  var height = max(max(1.5 * dog.bounds().height, 0.9 * dog.bounds().width), 1150.0)
+  for stage in if trial.is_finished() { trial.rests } else { trial.rests + [trial.reached] } {
+    place = position(trial.course, dog, F64(stage))
+    above_floor = camera_target(trial.course, place).y - place.at.y - remark_y(dog, place)
+
+    // The letters grow with the picture, so they take a fixed share of it.
+    height = max(height, above_floor / (headroom - 1.3 * remark_size))
+  }
+
+  height
 }
 
 // Where the line of a remark is, measured from the ground below the dog.

@@ -24,7 +24,7 @@ test "a dog runs six meters out, and turns for home" {
 // the picture, and 1.45 times that much of its middle.
 fn are_remarks_in_picture(course: Course, body: Traits) -> Bool {
   (dog, trial) = (Skeleton(body), attempt(course, body))
-  height = picture_height(dog)
+  height = picture_height(dog, trial)
   letter = remark_size * height
   for elapsed in 0..trial.time() + 500 by 500 {
     now = trial.after(F64(elapsed))
@@ -47,7 +47,7 @@ test "any dog's remarks are inside the picture" (course: Course, levels: [Level;
   expect are_remarks_in_picture(course, Traits.from(trait => levels[Int(trait)]))
 }
 
-test "so are those of every mix of the largest, ordinary and smallest parts" {
+test "remarks are inside the picture for every mix of the largest, ordinary and smallest parts" {
   course = each(Course.all)
   parts: List<Trait> = [:size, :legs, :back, :chest, :neck, :muzzle, :ears, :lift]
   for mix in 0..3.pow(parts.size) {

@@ -7,10 +7,13 @@ const rope_height = 560.0
 
 pub const stage_shape = 2.3
 
+// The share of the stage's height that's above its floor.
+pub const headroom = 0.87
+
 // What the stage shows when it's this many millimeters high, and `x` is in the middle.
 pub fn stage_frame(x: F64, height: F64, floor: F64 = 0.0) -> Frame {
   width = height * stage_shape
-  Frame { left: x - width / 2.0, top: floor - 0.87 * height, width, height }
+  Frame { left: x - width / 2.0, top: floor - headroom * height, width, height }
 }
 
 pub view Hall() {

@@ -18,7 +18,7 @@ pub view Attempt(course: Course, dog: Dog, ghost: Dog?) {
 
   live trial = attempt(course, dog.body)
   live bones = Skeleton(dog.body)
-  live height = picture_height(@bones)
+  live height = picture_height(@bones, @trial)
   live is_over = @elapsed >= F64(@trial.time())
 
   task play {
