@@ -41,3 +41,18 @@ test "a link that's broken or forged is turned away" {
     expect tab.texts(css("h1")) == ["Test Hound"]
   }
 }
+
+// This was copied from the page, and has each kind of amendment. Links that are out there can't be
+// updated, so neither can this.
+const sent_code =
+  "eyJicmVlZCI6IkNoaWVuIHRyw6hzIH5sb25nPyIsInNlZWQiOjQwMDAwMDAwMDAsInN0YW5kYXJkIjp7ImNsYXVz"
+    + "ZXMiOlsic2hvcnRlcl9ub3NlIiwibGV2ZWxfYmFjayIsImxlZ3NfaW5fcHJvcG9ydGlvbiJdfSwicmlkZXMiOlt7"
+    + "fSx7ImFtZW5kbWVudCI6eyJhZGQiOiJzb3VuZF9nYWl0In19LHsiYW1lbmRtZW50Ijp7InJld29yZCI6WyJzaG9y"
+    + "dGVyX25vc2UiLCJlYXN5X2JyZWF0aCJdfX0seyJhbWVuZG1lbnQiOnsic3RyaWtlIjoibGV2ZWxfYmFjayJ9fV19"
+
+test "a link that was sent long ago still leads to the same dogs" {
+  tab = open_tab("/?breed={sent_code}")
+  expect tab.texts(css("h1, .ring hgroup")) == ["Chien très ~long?", "Muffin XIII Champion of 2005"]
+  expect tab.texts(css(".scorecard .words"))
+    == ["room to breathe", "legs in proportion", "a sound way of going"]
+}

@@ -7,8 +7,8 @@ test "a club reads back from its saved form, with the same dogs" {
   expect again == club and again.studbook()?.generations == club.studbook()?.generations
 }
 
-// A saved club or a shared link is only a seed and some decisions. If this fails, a change to the
-// rules has rewritten the history of every breed that anyone has kept.
+// If this fails, a change to the rules has rewritten breeds that people have kept.
+// saved_breeds.tests pins the rest.
 test "a given club always ends with the same champion" {
   champion = century_of(classic).at(5).champion()
   expect champion.id.entry == 9
