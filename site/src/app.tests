@@ -1,6 +1,6 @@
 import test_tabs { css, open_tab, wait }
 import ./rules/club { BreedName, Club }
-import ./rules/helpers { classic, club_of }
+import ./rules/helpers { classic, club_of, forged_clubs }
 import ./rules/phrases { Phrase }
 import ./visits { current_year, open_club, ride_to }
 
@@ -77,7 +77,7 @@ test "starting over asks first" {
 }
 
 test "a saved record that no player could have made opens the lobby" {
-  tab = open_club(club_of(classic, [:strike(:merry_tail)]))
+  tab = open_club(each(forged_clubs()))
   expect tab.texts(css("h1")) == ["The Breed Standard"]
 }
 

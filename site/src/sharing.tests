@@ -1,5 +1,5 @@
 import test_tabs { css, open_tab }
-import ./rules/helpers { classic, club_of }
+import ./rules/helpers { classic, club_of, forged_clubs }
 import ./visits { current_year, open_club, ride_to }
 
 with test_tabs
@@ -33,8 +33,7 @@ test "a link asks before it replaces the player's own breed" {
 }
 
 test "a link that's broken or forged is turned away" {
-  forged = code_for(club_of(classic, [:strike(:merry_tail)]))
-  for code in [code_for(friends_club()).first_bytes(40), forged, "!"] {
+  for code in forged_clubs().map(code_for) + [code_for(friends_club()).first_bytes(40), "!"] {
     tab = open_club(club_of(classic, [none]))
     tab.visit("/?breed={code}")
     expect tab.has_text(css(".toasts"), "That link doesn't lead to a breed.")

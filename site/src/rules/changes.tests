@@ -83,7 +83,7 @@ test "a phrase that goes by the tape is named for a gain of 1.5 marks, and not f
 }
 
 test "the typical dog is the average of its generation" {
-  show = book_of([:shorter_nose], []).at(0)
+  show = book_of([:shorter_nose], [none]).at(0)
   total = show.dogs.sum(dog => dog.body.level(:legs))
   expect total - 24 < 24 * typical(show).level(:legs) <= total
 }

@@ -1,9 +1,13 @@
 // All that the player has decided. This is what's saved, since the stud book follows from it.
 import json { Json }
+import ./phrases { Topic }
 import ./standard { Amendment, Standard }
 import ./studbook { Studbook, top_floor }
 
 pub const max_name_length = 30
+
+// Nobody thinks of asking a vet until there's something wrong.
+pub const founding_topics: List<Topic> = [:head, :body, :legs, :finish]
 
 pub type BreedName = Text where 1 <= it.char_count() <= max_name_length
 
@@ -16,8 +20,15 @@ pub Club is Json
 
 // This is none for a record that no player could have made.
 pub fn Club.studbook(self) -> Studbook? {
-  if @rides.size > top_floor { return none }
+  if not @began_in_the_lobby() or @rides.size > top_floor { return none }
   replay(@seed, @standard, @rides)
+}
+
+// The lobby trims the name and offers only some phrases, and signing there starts the first ride.
+fn Club.began_in_the_lobby(self) -> Bool {
+  @breed == @breed.trim()
+    and @standard.clauses.all(phrase => founding_topics.has(phrase.topic))
+    and @rides.first() == Ride { amendment: none }
 }
 
 pub fn Club.after_ride(self, amendment: Amendment?) -> Club {

@@ -1,4 +1,5 @@
-import ./helpers { century_of, classic, club_of }
+import ./helpers { century_of, classic, club_of, forged_clubs }
+import ./phrases { Phrase }
 import ./traits { Trait }
 
 test "a club reads back from its saved form, with the same dogs" {
@@ -17,8 +18,12 @@ test "a given club always ends with the same champion" {
 }
 
 test "a record that no player could have made has no stud book" {
-  expect club_of(classic, [none, :strike(:merry_tail), none]).studbook() is none
-  expect club_of(classic, [none, none, none, none, none, none]).studbook() is none
+  expect each(forged_clubs()).studbook() is none
+}
+
+test "any phrase but the vet's three can found a club" {
+  expect Phrase.all.filter(phrase => club_of([phrase], [none]).studbook() is none)
+    == [:easy_breath, :sound_gait, :no_excess]
 }
 
 test "a saved standard that breaks the rules isn't read" {

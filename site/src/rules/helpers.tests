@@ -23,3 +23,15 @@ pub fn book_of(clauses: [Phrase], amendments: [Amendment?], seed: u32 = 1) -> St
 pub fn century_of(clauses: [Phrase], seed: u32 = 1) -> Studbook {
   book_of(clauses, [none, none, none, none, none], seed: seed)
 }
+
+// Records that no player could have made, one for each way of being wrong.
+pub fn forged_clubs() -> List<Club> {
+  [
+    club_of(classic, []),
+    club_of(classic, [:add(:merry_tail)]),
+    club_of([:shorter_nose, :easy_breath], [none]),
+    club_of(classic, [none, :strike(:merry_tail), none]),
+    club_of(classic, [none, none, none, none, none, none]),
+    Club { ..club_of(classic, [none]), breed: " " },
+  ]
+}

@@ -16,6 +16,7 @@ test "the verdict depends on the end, and on the way there" {
   ])
   expect verdict_on(repented.generations) == "Back from the brink"
   expect verdict_on(century_of(classic).generations) == "Exactly what you asked for"
-  expect verdict_on(century_of([:no_excess]).generations) == "A century, and little harm done"
+  moderate = book_of([:rich_color], [none, :reword(:rich_color, :no_excess), none, none, none])
+  expect verdict_on(moderate.generations) == "A century, and little harm done"
   expect verdict(19, 19) == "Sound in places"
 }

@@ -27,11 +27,11 @@ test "an amendment changes what follows, and nothing before" {
 }
 
 test "the foundation stock is sound" (seed: u32) {
-  expect book_of(classic, [], seed: seed).at(0).dogs.all(dog => examine(dog.body).is_empty())
+  expect book_of(classic, [none], seed: seed).at(0).dogs.all(dog => examine(dog.body).is_empty())
 }
 
 test "the dogs in the lobby are the ones that the stud book begins with" (seed: u32) {
-  expect foundation_stock(seed) == book_of(classic, [], seed: seed).at(0).dogs
+  expect foundation_stock(seed) == book_of(classic, [none], seed: seed).at(0).dogs
 }
 
 test "a century of shorter noses drags the eyes and the skin along" {

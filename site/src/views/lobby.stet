@@ -2,14 +2,11 @@
 import icons { Icon }
 import random
 import ../art/figure { Figure }
-import ../rules/club { BreedName, Club, max_name_length }
-import ../rules/phrases { Phrase, Topic }
+import ../rules/club { BreedName, Club, founding_topics, max_name_length }
+import ../rules/phrases { Phrase }
 import ../rules/standard { Standard, max_clauses }
 import ../rules/studbook { first_year, foundation_stock }
 import ./phrase_book { PhraseBook }
-
-// Nobody thinks of asking a vet until there's something wrong.
-const founding_topics: List<Topic> = [:head, :body, :legs, :finish]
 
 const suggested_names: List<BreedName> = [
   "Dorking Terrier", "Lesser Pemberton", "Tooting Spaniel", "Much Wenlock Hound",

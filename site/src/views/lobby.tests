@@ -1,4 +1,5 @@
 import test_tabs { css, open_tab, wait }
+import ../visits { current_year }
 
 with test_tabs
 
@@ -45,4 +46,14 @@ test "a club keeps its name after a reload" {
   wait(5s)
   tab.reload()
   expect tab.texts(css("h1")) == ["Sofa Hound"]
+}
+
+test "every phrase that the lobby offers makes a club that can ride" {
+  tab = open_tab("/")
+  offered = tab.texts(css(".phrase"))
+  expect offered.size == 22
+  tab.click(offered[each(0..22)])
+  tab.click(sign)
+  wait(5s)
+  expect current_year(tab) == "1945"
 }

@@ -16,7 +16,8 @@ fn is_remark_in_picture(tab: BrowserTab) -> Bool {
 }
 
 test "a founder climbs the stairs alone, and can do it again" {
-  tab = open_club(club_of(classic, []))
+  tab = open_club(club_of(classic, [none]))
+  tab.click("1925")
   for _ in 0..2 {
     tab.click("Try the stairs")
     wait(2500ms)
@@ -27,7 +28,8 @@ test "a founder climbs the stairs alone, and can do it again" {
 }
 
 test "a founder comes home with the ball in its mouth" {
-  tab = open_club(club_of(classic, []))
+  tab = open_club(club_of(classic, [none]))
+  tab.click("1925")
   tab.click("Play fetch")
   wait(1500ms)
   expect tab.count(css(".ball")) == 1 and tab.count(css(".contestant .ball")) == 0
@@ -38,7 +40,7 @@ test "a founder comes home with the ball in its mouth" {
 
 test "a flat-faced dog gives up, with the reason on the page" {
   tab = open_club(club_of([:shorter_nose], [none, none]))
-  first = book_of([:shorter_nose], []).at(0).champion()
+  first = book_of([:shorter_nose], [none]).at(0).champion()
   tab.set_frame_rate(10)
   tab.click("Play fetch")
   expect commentary(tab) == "The ghost is {name_of(first.id)}, champion of 1925."

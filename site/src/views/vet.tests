@@ -11,7 +11,8 @@ test "a cause gives both lengths, their proportion and the limit" {
 }
 
 test "a sound dog has no findings and no calipers" with test_tabs {
-  tab = open_club(club_of(classic, []))
+  tab = open_club(club_of(classic, [none]))
+  tab.click("1925")
   expect tab.is_visible("The vet finds no trouble with breathing or walking.")
   expect tab.count(css(".finding")) == 0 and tab.count(css(".caliper")) == 0
 }
