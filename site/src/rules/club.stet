@@ -2,7 +2,7 @@
 import json { Json }
 import ./phrases { Topic }
 import ./standard { Amendment, Standard }
-import ./studbook { Studbook, top_floor }
+import ./studbook { Studbook, follows, in_force_after, top_floor }
 
 pub const max_name_length = 30
 
@@ -20,8 +20,47 @@ pub Club is Json
 
 // This is none for a record that no player could have made.
 pub fn Club.studbook(self) -> Studbook? {
+  // A link can hold any record. The recursion is one call deep for each ride.
+  claim never panics except ["deep recursion"]
+  claim terminates
+  claim (result is not none) == @could_be_played()
+  claim if result is some(book) { is_record_of(book, @standard, @rides) }
+
   if not @began_in_the_lobby() or @rides.size > top_floor { return none }
   replay(@seed, @standard, @rides)
+}
+
+spec fn Club.could_be_played(self) -> Bool {
+  1 <= @rides.size <= 5
+    and @breed == @breed.trim()
+    and @rides[0].amendment is none
+    and not @standard.clauses.any(phrase => phrase is :easy_breath | :sound_gait | :no_excess)
+    and standard_after(@standard, @rides) is not none
+}
+
+// This is none if any amendment doesn't fit the standard that it was made to.
+spec fn standard_after(founding: Standard, rides: [Ride]) -> Standard? {
+  decreases rides.size
+
+  last = rides.last() else return founding
+  before = try standard_after(founding, rides[..rides.size - 1])
+  if last.amendment is some(amendment) { before.amended(amendment) } else { before }
+}
+
+// The first show goes by the founding standard. Each ride's ten shows go by the standard of the
+// stop that it left, with that ride's amendment and no other change.
+spec fn is_record_of(book: Studbook, founding: Standard, rides: [Ride]) -> Bool {
+  book.floor == rides.size
+    and book.generations[0].standard == founding
+    and every stop, ride in rides {
+      every number in 10 * stop + 1..=10 * stop + 10 {
+        follows(
+          book.generations[10 * stop].standard,
+          ride.amendment,
+          book.generations[number].standard,
+        )
+      }
+    }
 }
 
 // The lobby trims the name and offers only some phrases, and signing there starts the first ride.
@@ -32,6 +71,19 @@ fn Club.began_in_the_lobby(self) -> Bool {
 }
 
 pub fn Club.after_ride(self, amendment: Amendment?) -> Club {
+  // Below the roof, a ride is only refused for an amendment that doesn't fit.
+  claim if @studbook() is some(before) {
+    (result.studbook() is not none)
+      == (before.floor < 5 and in_force_after(before.standard(), amendment) is not none)
+  }
+
+  // The page works the stud book out afresh after each ride, and still nothing earlier changes.
+  claim if @studbook() is some(before) and result.studbook() is some(after) {
+    after.generations.starts_with(before.generations)
+      and after.floor == before.floor + 1
+      and follows(before.standard(), amendment, after.standard())
+  }
+
   Club { ..self, rides: @rides + [Ride { amendment }] }
 }
 
@@ -39,6 +91,9 @@ pub fn Club.after_ride(self, amendment: Amendment?) -> Club {
 pub fn Club.unamended(self) -> Club { Club { ..self, rides: @rides.map(_ => Ride {}) } }
 
 fn replay(seed: u32, standard: Standard, rides: [Ride]) -> Studbook? {
+  claim (result is not none) == (rides.size <= 5 and standard_after(standard, rides) is not none)
+  claim if result is some(book) { book.standard() == standard_after(standard, rides) }
+  claim if result is some(book) { is_record_of(book, standard, rides) }
   decreases rides.size
 
   last = rides.last() else return Studbook(seed, standard)
@@ -46,8 +101,7 @@ fn replay(seed: u32, standard: Standard, rides: [Ride]) -> Studbook? {
   if book.ride(last.amendment) { book } else { none }
 }
 
-// The page works the stud book out afresh after each ride, and still no amendment can alter an
-// earlier generation.
+// No amendment can alter an earlier generation, whoever wrote the record.
 pub proof fn history_stands(seed: u32, standard: Standard, rides: [Ride]) {
   require rides.size > 0
   claim if replay(seed, standard, rides) is some(after) {

@@ -68,6 +68,8 @@ pub fn Generation.bred(self, standard: Standard, edit rng: Rng) -> Generation {
   ranking = @ranking()
   sires = ranking.filter(dog => dog.id.is_male())
   dams = ranking.filter(dog => not dog.id.is_male())
+  proof sexes_alternate(@dogs)
+  prove sires.size == 12 and dams.size == 12
   number = @number + 1
   var dogs = List<Dog>()
   for entry in 0..dogs_per_generation {
@@ -77,6 +79,15 @@ pub fn Generation.bred(self, standard: Standard, edit rng: Rng) -> Generation {
   }
 
   Generation { number, standard, dogs }
+}
+
+// Half of each generation is male, so there are always enough of each sex to breed from.
+proof fn sexes_alternate(dogs: [Dog]) {
+  require every entry, dog in dogs { dog.id.entry == entry }
+  claim dogs.count(dog => dog.id.is_male()) == (dogs.size + 1) / 2
+  claim dogs.count(dog => not dog.id.is_male()) == dogs.size / 2
+
+  if dogs.size > 0 { sexes_alternate(dogs[..dogs.size - 1]) }
 }
 
 // This dog is among the first few of its sex in the ranking.
@@ -91,6 +102,7 @@ spec fn Generation.is_at_stud(self, id: DogId) -> Bool {
 }
 
 fn choose_stud(best_first: [Dog], edit rng: Rng) -> Dog {
+  require best_first.size >= stud_count
   claim any i in 0..stud_count { i < best_first.size and best_first[i] == result }
 
   best_first[stud_tickets[rng.below(stud_tickets.size)]]

@@ -59,13 +59,10 @@ pub fn Studbook.ride(edit self, amendment: Amendment?) -> Bool {
   claim result == (old @floor < top_floor and in_force_after(before, amendment) is not none)
   claim if result { @floor == old @floor + 1 } else { identical(self, old self) }
   claim every number in old @generations.size..@generations.size {
-    standard = @generations[number].standard
-    if amendment is some(change) {
-      is_amended_by(before, standard, change)
-    } else {
-      standard == before
-    }
+    follows(before, amendment, @generations[number].standard)
   }
+
+  claim if result { @standard() == in_force_after(before, amendment) }
 
   if @floor == top_floor { return false }
   standard = in_force_after(@standard(), amendment) else return false
@@ -78,6 +75,11 @@ pub fn Studbook.ride(edit self, amendment: Amendment?) -> Bool {
   true
 }
 
+// `after` is `before` with this amendment, if there is one, and with no other change.
+pub spec fn follows(before: Standard, amendment: Amendment?, after: Standard) -> Bool {
+  if amendment is some(change) { is_amended_by(before, after, change) } else { after == before }
+}
+
 pub fn in_force_after(standard: Standard, amendment: Amendment?) -> Standard? {
   if amendment is some(change) { standard.amended(change) } else { standard }
 }
@@ -85,6 +87,7 @@ pub fn in_force_after(standard: Standard, amendment: Amendment?) -> Standard? {
 // The generation that's on show when the doors open at a floor.
 pub fn Studbook.at(self, floor: Floor) -> read Generation {
   require floor <= @floor
+  claim result.number == 10 * floor and result == @generations[result.number]
 
   @generations[floor * generations_per_ride]
 }
