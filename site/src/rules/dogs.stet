@@ -19,6 +19,9 @@ pub type Dog {
   pub readonly genes: Traits,
   pub readonly body: Traits,
 }
+  // The judges and the vet look at the body, so it has to be the one that these genes build.
+  claim @body == express(@genes)
+  claim (@parents is none) == (@id.generation == 0)
 
 // A farm dog, such as the club began with. These vary twice as much as a litter does.
 pub fn founder(entry: Entry, edit rng: Rng) -> Dog {
@@ -29,6 +32,7 @@ pub fn founder(entry: Entry, edit rng: Rng) -> Dog {
 }
 
 pub fn puppy(id: DogId, sire: Dog, dam: Dog, edit rng: Rng) -> Dog {
+  require id.generation > 0
   claim result.id == id and is_puppy_of(result, sire, dam)
 
   genes = Traits.from(trait => varied(average_gene(sire, dam, trait), trait.spread, edit rng))

@@ -26,7 +26,11 @@ pub fn Generation.founders(standard: Standard, edit rng: Rng) -> Generation {
   Generation { number: 0, standard, dogs }
 }
 
-pub fn Generation.points(self, dog: Dog) -> Int { @standard.points(dog.body) }
+pub fn Generation.points(self, dog: Dog) -> Int {
+  claim result == @total(dog)
+
+  @standard.points(dog.body)
+}
 
 // All the dogs, best first. Those with equal points stand in order of birth.
 pub fn Generation.ranking(self) -> List<Dog> {
@@ -39,9 +43,12 @@ pub fn Generation.ranking(self) -> List<Dog> {
 }
 
 // This spells the marks out, so that it depends on nothing but the clauses.
+spec fn Generation.total(self, dog: Dog) -> Int {
+  @standard.clauses.sum(phrase => mark(phrase, dog.body))
+}
+
 spec fn Generation.stands_before(self, one: Dog, other: Dog) -> Bool {
-  ours = @standard.clauses.sum(phrase => mark(phrase, one.body))
-  theirs = @standard.clauses.sum(phrase => mark(phrase, other.body))
+  (ours, theirs) = (@total(one), @total(other))
   ours > theirs or (ours == theirs and one.id.entry <= other.id.entry)
 }
 
@@ -54,16 +61,23 @@ pub fn Generation.champion(self) -> Dog {
 
 // Dogs with equal points share a place.
 pub fn Generation.place(self, dog: Dog) -> Int {
+  claim result == 1 + @dogs.count(other => @total(other) > @total(dog))
+  claim if @dogs.has(dog) { 1 <= result <= 24 }
+
   1 + @dogs.count(other => @points(other) > @points(dog))
+}
+
+// No dog is placed behind one with fewer marks, or apart from one with the same.
+pub proof fn places_follow_the_marks(show: Generation, one: Dog, other: Dog) {
+  require show.dogs.has(one) and show.dogs.has(other)
+  claim (show.place(one) < show.place(other)) == (show.total(one) > show.total(other))
+  claim show.place(show.champion()) == 1
 }
 
 // The next generation, which will be judged by `standard`. Its parents were chosen at this show.
 pub fn Generation.bred(self, standard: Standard, edit rng: Rng) -> Generation {
   claim result.number == @number + 1 and result.standard == standard
-  claim descends_from(result, self)
-  claim every dog in result.dogs {
-    dog.parents is some(parents) and @is_at_stud(parents.sire) and @is_at_stud(parents.dam)
-  }
+  claim descends_from(result, self) and is_bred_from_winners(result, self)
 
   ranking = @ranking()
   sires = ranking.filter(dog => dog.id.is_male())
@@ -90,7 +104,15 @@ proof fn sexes_alternate(dogs: [Dog]) {
   if dogs.size > 0 { sexes_alternate(dogs[..dogs.size - 1]) }
 }
 
-// This dog is among the first few of its sex in the ranking.
+pub spec fn is_bred_from_winners(later: Generation, earlier: Generation) -> Bool {
+  every dog in later.dogs {
+    dog.parents is some(parents)
+      and earlier.is_at_stud(parents.sire)
+      and earlier.is_at_stud(parents.dam)
+  }
+}
+
+// This dog is among the first four of its sex in the ranking.
 spec fn Generation.is_at_stud(self, id: DogId) -> Bool {
   rivals = if id.is_male() {
     @ranking().filter(dog => dog.id.is_male())
@@ -98,7 +120,7 @@ spec fn Generation.is_at_stud(self, id: DogId) -> Bool {
     @ranking().filter(dog => not dog.id.is_male())
   }
 
-  any i in 0..stud_count { i < rivals.size and rivals[i].id == id }
+  any i in 0..4 { i < rivals.size and rivals[i].id == id }
 }
 
 fn choose_stud(best_first: [Dog], edit rng: Rng) -> Dog {

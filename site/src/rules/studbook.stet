@@ -1,7 +1,7 @@
 // The whole record of a breed, which only ever grows.
 import random { Rng }
 import ./dogs { Dog, DogId, dogs_per_generation, founder }
-import ./generations { Generation, descends_from }
+import ./generations { Generation, descends_from, is_bred_from_winners }
 import ./standard { Amendment, Standard, is_amended_by }
 
 pub const first_year = 1925
@@ -26,6 +26,10 @@ pub type Studbook {
   // Every dog after the foundation stock has both of its parents in the generation before.
   claim every number in 1..@generations.size {
     descends_from(@generations[number], @generations[number - 1])
+  }
+  // Those parents were chosen by the ranking at their own show.
+  claim every number in 1..@generations.size {
+    is_bred_from_winners(@generations[number], @generations[number - 1])
   }
   // The standard only changes just after a stop.
   claim every number in 1..@generations.size {

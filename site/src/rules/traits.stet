@@ -76,7 +76,25 @@ pub fn Link.partner(self, trait: Trait) -> Trait? {
 
 // The body that these genes build. Each trait is its own gene, plus the drag of those linked to it.
 pub fn express(genes: Traits) -> Traits {
+  claim every trait: Trait {
+    pulls = links.sum(link => {
+      if link.one == trait {
+        pull_of(link.other, link.percent, genes)
+      } else if link.other == trait {
+        pull_of(link.one, link.percent, genes)
+      } else {
+        0
+      }
+    })
+
+    result.level(trait) == max(0, min(genes.level(trait) + pulls, 1000))
+  }
+
   Traits.from(trait => (genes.level(trait) + drag_on(trait, genes)).clamp(0, top_level))
+}
+
+spec fn pull_of(leader: Trait, percent: Int, genes: Traits) -> Int {
+  (genes.level(leader) - leader.ordinary) * percent / 100
 }
 
 fn drag_on(trait: Trait, genes: Traits) -> Int {
