@@ -62,8 +62,10 @@ test "two tabs that set off together go up one floor between them" {
 test "the elevator still goes up when nothing can be saved" {
   tab = open_club(club_of(classic, [none]))
   tab.set_storage_full(true)
-  ride_to(tab, 1965)
-  expect current_year(tab) == "1965"
+  for year in [1965, 1985] {
+    ride_to(tab, year)
+    expect current_year(tab) == "{year}"
+  }
 }
 
 test "starting over asks first" {
@@ -79,6 +81,14 @@ test "starting over asks first" {
 test "a saved record that no player could have made opens the lobby" {
   tab = open_club(each(forged_clubs()))
   expect tab.texts(css("h1")) == ["The Breed Standard"]
+}
+
+test "a club can be founded in place of a record that no player could have made" {
+  tab = open_club(club_of(classic, [:add(:merry_tail)]))
+  tab.click("a rich color")
+  tab.click("Sign it, and step into the elevator")
+  wait(5s)
+  expect current_year(tab) == "1945" and tab.texts(css(".scorecard .words")) == ["a rich color"]
 }
 
 test "every room fits a phone, even with the longest name" {

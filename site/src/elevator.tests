@@ -1,0 +1,65 @@
+// A ride is saved 700 ms after it's asked for, which leaves time for another tab to get in first.
+import json
+import test_tabs { BrowserTab, css, open_tab, wait }
+import ./rules/helpers { book_of, classic, club_of }
+import ./rules/names { name_of }
+import ./visits { current_year, open_club }
+
+with test_tabs
+
+fn reword_first_clause(tab: BrowserTab, words: Str) {
+  tab.click(css(".onward button:first-child"))
+  tab.click(words)
+  tab.click("Carry the motion")
+}
+
+fn lineup(tab: BrowserTab) -> List<Text> { tab.texts(css(".lineup .name")) }
+
+fn clauses(tab: BrowserTab) -> List<Text> { tab.texts(css(".scorecard .words")) }
+
+test "a ride can't overwrite the generations that another tab has just recorded" {
+  tabs = [open_club(club_of(classic, [none])), open_tab("/"), open_tab("/")]
+  for i, words in ["a merry tail", "a rich color", "room to breathe"] {
+    reword_first_clause(tabs[i], words)
+    tabs[i].click("Ride up to 1965")
+    wait(200ms)
+  }
+
+  wait(5s)
+  show = book_of(classic, [none, :reword(:shorter_nose, :merry_tail)]).at(2)
+  for tab in tabs.list() + [open_tab("/")] {
+    expect current_year(tab) == "1965" and tab.count(css(".elevator")) == 0
+    expect clauses(tab) == ["a merry tail", "a level back", "legs in proportion"]
+    expect lineup(tab) == show.ranking().map(dog => name_of(dog.id))
+  }
+}
+
+test "of two clubs that are signed at once, the first stands" {
+  tabs = [open_tab("/"), open_tab("/")]
+  for i, words in ["a merry tail", "a rich color"] {
+    tabs[i].click(words)
+    tabs[i].click("Sign it, and step into the elevator")
+    wait(200ms)
+  }
+
+  wait(5s)
+  for tab in tabs { expect clauses(tab) == ["a merry tail"] }
+}
+
+test "a ride doesn't bring back a breed that another tab has just thrown away" {
+  (riding, other) = (open_club(club_of(classic, [none])), open_tab("/"))
+  riding.click("Ride up to 1965")
+  other.click("New breed")
+  other.click("Start over")
+  wait(5s)
+  for tab in [riding, other] { expect tab.texts(css("h1")) == ["The Breed Standard"] }
+}
+
+test "a ride doesn't overwrite another breed that has come as far" {
+  tab = open_club(club_of(classic, [none]))
+  tab.click("Ride up to 1965")
+  other = club_of([:merry_tail], [none], seed: 2)
+  tab.store(:local, "breed-standard", json.fill(`{"club": ?}`, other))
+  wait(5s)
+  expect current_year(tab) == "1945" and clauses(tab) == ["a merry tail"]
+}
