@@ -7,6 +7,16 @@ import ./views/landing { Landing }
 import ./views/lobby { Lobby }
 import ./views/ride { Ride }
 
+// A stud book is only thrown away once the player has said yes, and nothing else writes the record.
+claim before state.discard_for(_) { dialog.confirm returned true }
+
+claim never uses Storage.set except [
+  state.record_ride,
+  state.adopt,
+  state.propose,
+  state.discard_for,
+]
+
 view Page() {
   task open_link { await sharing.accept_link() }
 

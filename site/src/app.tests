@@ -1,3 +1,4 @@
+import json
 import test_tabs { css, open_tab, wait }
 import ./rules/club { BreedName, Club }
 import ./rules/helpers { classic, club_of, forged_clubs }
@@ -81,6 +82,30 @@ test "starting over asks first" {
 test "a saved record that no player could have made opens the lobby" {
   tab = open_club(each(forged_clubs()))
   expect tab.texts(css("h1")) == ["The Breed Standard"]
+}
+
+test "a breed that was saved long ago comes back, with its proposal" {
+  tab = open_tab("/")
+  tab.store(
+    :local,
+    "breed-standard",
+    """
+      \{"club": \{"breed": "Sofa Hound", "seed": 1, "standard": \{"clauses": ["level_back"]},
+      "rides": [\{}, \{"amendment": \{"add": "merry_tail"}}]}, "proposal": \{"strike": "level_back"}}
+      """,
+  )
+  tab.reload()
+  expect tab.texts(css("h1, .scorecard .words, .rider .wording"))
+    == ["Sofa Hound", "a level back", "a merry tail", "Strike out “a level back”."]
+}
+
+test "a saved proposal that doesn't fit the standard is ignored" {
+  tab = open_tab("/")
+  saved = json.fill(`{"club": ?, "proposal": {"strike": "merry_tail"}}`, club_of(classic, [none]))
+  tab.store(:local, "breed-standard", saved)
+  expect current_year(tab) == "1945" and tab.count(css(".rider")) == 0
+  ride_to(tab, 1965)
+  expect current_year(tab) == "1965"
 }
 
 test "a club can be founded in place of a record that no player could have made" {

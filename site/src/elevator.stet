@@ -34,15 +34,13 @@ pub action ascend(arriving: Club) {
   skip if running
 
   book = arriving.studbook() else return
-  departing = state.club
   champions = book.generations.last_items(generations_per_ride + 1).map(it => it.champion())
   @journey = Journey { champions }
   @is_hurried = false
   await sleep(door_time)
 
   // If another tab has ridden in the meantime, its history stands.
-  if state.club == departing {
-    state.save(copy arriving)
+  if state.record_ride(arriving) {
     @revisited = none
     Window.scroll_to("top")
     await pass_the_years(champions)

@@ -29,9 +29,8 @@ pub fn accept_link() {
     return
   }
 
-  if shared == state.club { return }
-  if state.club is some(own) and not await may_replace(own, shared) { return }
-  state.save(shared)
+  if shared == state.club or state.adopt(shared) { return }
+  if state.club is some(own) and await may_replace(own, shared) { state.discard_for(shared) }
 }
 
 fn may_replace(own: Club, shared: Club) -> Bool {

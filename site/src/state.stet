@@ -1,15 +1,11 @@
 // The player's club, which is kept in the browser.
-import json { Json }
 import storage
 import ./rules/club { Club }
+import ./rules/saved { Saved }
 import ./rules/standard { Amendment }
 import ./rules/studbook { Studbook }
 
-// There's room for just one proposal, which is how a stop allows just one amendment.
-data Saved { club: Club? = none, proposal: Amendment? = none }
-Saved is Json
-
-live saved = storage.slot("breed-standard", Saved {})
+live saved = storage.slot("breed-standard", Saved(none))
 
 pub live club: Club? = @saved.value.club
 pub live book: Studbook? = @club?.studbook()
@@ -23,6 +19,12 @@ pub live proposal: Amendment? = if @saved.value.proposal is some(amendment)
   none
 }
 
-pub fn save(changed: Club?) { @saved.set(Saved { club: changed }) }
+// These three go by the newest saved value, which this tab may not have heard of yet.
+pub fn record_ride(arriving: Club) -> Bool { @saved.change(it => it.record_ride(arriving)) }
 
-pub fn propose(amendment: Amendment?) { @saved.change(it => it.proposal = amendment) }
+pub fn adopt(shared: Club) -> Bool { @saved.change(it => it.adopt(shared)) }
+
+pub fn propose(amendment: Amendment?) { @saved.change(it => it.propose(amendment)) }
+
+// Throws the stud book away, so the player has to be asked first.
+pub fn discard_for(other: Club?) { @saved.set(Saved(other)) }

@@ -96,5 +96,5 @@ fn start_over(club: Club) {
     accept: "Start over",
     is_destructive: true,
   )
-  if is_sure { state.save(none) }
+  if is_sure { state.discard_for(none) }
 }

@@ -1,0 +1,61 @@
+// What's kept in the browser, and how a tab may change it. Every tab shares the one value.
+import json { Json }
+import ./club { Club }
+import ./standard { Amendment }
+
+// There's room for just one proposal, which is how a stop allows just one amendment.
+pub type Saved { pub readonly club: Club? = none, pub readonly proposal: Amendment? = none }
+  // No tab can alter or lose a generation that's on record, whatever it was showing.
+  claim every method { keeps_history(old @club, @club) }
+
+pub Saved is Json
+
+spec fn keeps_history(before: Club?, after: Club?) -> Bool {
+  earlier = before?.studbook() else return true
+  after?.studbook() is some(later) and later.generations.starts_with(earlier.generations)
+}
+
+pub fn Saved.new(club: Club?) -> Saved { Saved { club } }
+
+// Records the last of this club's rides. It returns false unless that ride left from the record as
+// it stands, or from the lobby while there's no stud book.
+pub fn Saved.record_ride(edit self, arriving: Club) -> Bool {
+  claim result == (arriving.studbook() is not none and is_next(old @club, arriving))
+  claim if result { @club == arriving and @proposal is none } else { identical(self, old self) }
+
+  ride = arriving.rides.last() else return false
+  if arriving.studbook() is none { return false }
+  if @club is some(club) and club.studbook() is not none {
+    next = club.after_ride(ride.amendment)
+    if next != arriving { return false }
+    @club = next
+  } else {
+    if arriving.rides.size != 1 { return false }
+    @club = arriving
+  }
+
+  @proposal = none
+  true
+}
+
+spec fn is_next(recorded: Club?, arriving: Club) -> Bool {
+  if recorded is some(club) and club.studbook() is not none {
+    (club.breed, club.seed, club.standard) == (arriving.breed, arriving.seed, arriving.standard)
+      and arriving.rides.size == club.rides.size + 1
+      and arriving.rides.starts_with(club.rides)
+  } else {
+    arriving.rides.size == 1
+  }
+}
+
+// Takes in a friend's club, and returns false if the player has a stud book that it would replace.
+pub fn Saved.adopt(edit self, shared: Club) -> Bool {
+  claim result == ((old @club)?.studbook() is none)
+  claim if result { @club == shared and @proposal is none } else { identical(self, old self) }
+
+  if @club?.studbook() is not none { return false }
+  (@club, @proposal) = (shared, none)
+  true
+}
+
+pub fn Saved.propose(edit self, amendment: Amendment?) { @proposal = amendment }
