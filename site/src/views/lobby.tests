@@ -1,5 +1,5 @@
 import test_tabs { css, open_tab, wait }
-import ../visits { current_year }
+import ../rules/helpers { club_of }
 
 with test_tabs
 
@@ -48,12 +48,7 @@ test "a club keeps its name after a reload" {
   expect tab.texts(css("h1")) == ["Sofa Hound"]
 }
 
-test "every phrase that the lobby offers makes a club that can ride" {
-  tab = open_tab("/")
-  offered = tab.texts(css(".phrase"))
-  expect offered.size == 22
-  tab.click(offered[each(0..22)])
-  tab.click(sign)
-  wait(5s)
-  expect current_year(tab) == "1945"
+test "the lobby offers just the phrases that can found a club" {
+  founding = Phrase.all.filter(phrase => club_of([phrase], [none]).studbook() is not none)
+  expect open_tab("/").texts(css(".phrase")) == founding.map(phrase => "{phrase.words}")
 }
