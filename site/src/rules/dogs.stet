@@ -1,5 +1,7 @@
 // A dog, and how it comes by its genes.
 import random { Rng }
+import ./farm_stock { farm_genes_are_sound }
+import ./health { Ailment, suffers_from }
 import ./traits { Level, Trait, Traits, express, top_level }
 
 pub const dogs_per_generation = 24
@@ -27,7 +29,11 @@ pub type Dog {
 pub fn founder(entry: Entry, edit rng: Rng) -> Dog {
   claim result.id == DogId { generation: 0, entry } and result.parents is none
 
+  // The lobby says so, and the ghost of 1925 runs the courses with no vet's report beside it.
+  claim every ailment: Ailment { not suffers_from(result.body, ailment) }
+
   genes = Traits.from(trait => varied(trait.ordinary, 2 * trait.spread, edit rng))
+  proof farm_genes_are_sound(genes)
   Dog { id: DogId { generation: 0, entry }, parents: none, genes, body: express(genes) }
 }
 

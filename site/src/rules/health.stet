@@ -73,7 +73,17 @@ pub fn examine(body: Traits) -> List<Trouble> {
       and trouble.percent == trouble.part * 100 / trouble.whole
   }
 
-  Ailment.all.filter(ailment => strain(body, ailment) > 0).map(ailment => Trouble {
+  // Nothing is reported twice.
+  claim every later in 0..result.size {
+    every earlier in 0..later { result[earlier].ailment != result[later].ailment }
+  }
+
+  found = Ailment.all.filter(ailment => strain(body, ailment) > 0)
+  prove every later in 0..found.size {
+    every earlier in 0..later { found[earlier] != found[later] }
+  }
+
+  found.map(ailment => Trouble {
     ailment,
     part: measure(body, ailment.part),
     whole: measure(body, ailment.whole),

@@ -26,6 +26,13 @@ pub data Portrait {
 // `history` begins with the foundation stock.
 pub fn portraits(history: [Generation]) -> List<Portrait> {
   require history.size > 0
+  claim result.size == (history.size + 4) / 5
+  claim every decade, hung in result {
+    hung.dog == history[5 * decade].champion() and hung.troubles == examine(hung.dog.body)
+  }
+
+  claim result[0].cured.is_empty()
+  claim every decade in 1..result.size { records_recoveries(result[decade - 1], result[decade]) }
 
   original = typical(history[0])
   var gallery = List<Portrait>()
@@ -36,11 +43,24 @@ pub fn portraits(history: [Generation]) -> List<Portrait> {
   gallery
 }
 
+// The recoveries are just those troubles that the sitter before had, and this one hasn't.
+spec fn records_recoveries(before: Portrait, after: Portrait) -> Bool {
+  every ailment: Ailment {
+    after.cured.has(ailment)
+      == (suffers_from(before.dog.body, ailment) and not suffers_from(after.dog.body, ailment))
+  }
+}
+
 fn portrait(dog: Dog, original: Traits, earlier: [Portrait]) -> Portrait {
   claim result.dog == dog and result.troubles == examine(dog.body)
 
   // The gallery never says that a dog has recovered from something that it has.
   claim every ailment in result.cured { not suffers_from(dog.body, ailment) }
+  claim if earlier.last() is some(before) {
+    if before.troubles == examine(before.dog.body) { records_recoveries(before, result) }
+  } else {
+    result.cured.is_empty()
+  }
 
   past = earlier.map(it => it.dog.body)
   had = earlier.last()?.troubles else []
@@ -49,8 +69,17 @@ fn portrait(dog: Dog, original: Traits, earlier: [Portrait]) -> Portrait {
     exaggerations: exaggerations(dog.body, original),
     receding: Trait.all.filter(trait => is_receding(trait, dog.body, original, past)),
     troubles: examine(dog.body),
-    cured: had.map(trouble => trouble.ailment).filter(ailment => strain(dog.body, ailment) == 0),
+    cured: recoveries(had, dog.body),
   }
+}
+
+fn recoveries(had: [Trouble], body: Traits) -> List<Ailment> {
+  claim every ailment: Ailment {
+    result.has(ailment)
+      == (had.any(trouble => trouble.ailment == ailment) and not suffers_from(body, ailment))
+  }
+
+  had.map(trouble => trouble.ailment).filter(ailment => strain(body, ailment) == 0)
 }
 
 fn departure(trait: Trait, body: Traits, original: Traits) -> Int {
