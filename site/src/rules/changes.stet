@@ -33,6 +33,21 @@ pub fn changes(before: Traits, after: Traits, standard: Standard) -> List<Change
       == (standard.clauses.has(:no_excess) and change.is_toward_farm_dog())
   }
 
+  // Any other clause in force is named just when the change gains it 1.5 marks.
+  claim every change in result {
+    every phrase: Phrase {
+      phrase == :no_excess
+        or change.reason.names(phrase)
+          == (standard.clauses.has(phrase) and gain(phrase, change.trait, before, after) >= 15)
+    }
+  }
+
+  // Just those traits are listed that have moved by one and a half times their spread.
+  claim every trait: Trait {
+    result.any(change => change.trait == trait)
+      == ((after.level(trait) - before.level(trait)).abs() >= 3 * trait.spread / 2)
+  }
+
   // The levels that those claims go by are the breed's own.
   claim every change in result {
     change.from == before.level(change.trait) and change.to == after.level(change.trait)
@@ -51,6 +66,11 @@ spec fn Change.is_toward_farm_dog(self) -> Bool {
   (@to - @trait.ordinary).abs() < (@from - @trait.ordinary).abs()
 }
 
+// What the breed would lose under a phrase, were this one trait put back as it was.
+spec fn gain(phrase: Phrase, trait: Trait, before: Traits, after: Traits) -> Int {
+  mark(phrase, after) - mark(phrase, after.changing(trait, before.level(trait)))
+}
+
 spec fn Reason.names(self, phrase: Phrase) -> Bool {
   self is :rewarded(phrases) and phrases.has(phrase)
 }
@@ -62,6 +82,11 @@ fn shift(before: Traits, after: Traits, trait: Trait) -> Int {
 fn reason_for(trait: Trait, before: Traits, after: Traits, standard: Standard) -> Reason {
   claim result.names(:no_excess)
     == (standard.clauses.has(:no_excess) and after.excess(trait) < before.excess(trait))
+  claim every phrase: Phrase {
+    phrase == :no_excess
+      or result.names(phrase)
+        == (standard.clauses.has(phrase) and gain(phrase, trait, before, after) >= 15)
+  }
 
   phrases = rewarding(trait, before, after, standard)
   if not phrases.is_empty() { return :rewarded(phrases) }

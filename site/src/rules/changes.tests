@@ -17,6 +17,14 @@ test "a trait that went against its link wasn't dragged by it" {
   expect explained(after, [:shorter_nose])[1] == (:eyes, :unasked)
 }
 
+test "of two rewarded traits that pull the same way, the harder pull is named" {
+  // The nose pulls the skin by 26% of its move, and the ears by 20% of theirs.
+  after = ordinary().changing(:skin, 200).changing(:muzzle, 380)
+  clauses: List<Phrase> = [:shorter_nose, :framing_ears]
+  expect explained(after.changing(:ears, 379), clauses).has((:skin, :dragged(:muzzle)))
+  expect explained(after.changing(:ears, 381), clauses).has((:skin, :dragged(:ears)))
+}
+
 test "a trait that nobody rewarded drags nothing" {
   after = ordinary().changing(:muzzle, 280).changing(:eyes, 400)
   expect explained(after, [:merry_tail]) == [(:muzzle, :unasked), (:eyes, :unasked)]

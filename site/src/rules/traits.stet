@@ -43,6 +43,9 @@ pub fn Traits.excess(self, trait: Trait) -> Int { (@level(trait) - trait.ordinar
 
 // The same traits, but for one.
 pub fn Traits.changing(self, changed: Trait, level: Level) -> Traits {
+  claim result.level(changed) == level
+  claim every trait: Trait { trait == changed or result.level(trait) == @level(trait) }
+
   Traits.from(trait => if trait == changed { level } else { @level(trait) })
 }
 
