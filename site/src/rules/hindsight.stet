@@ -1,12 +1,21 @@
 // What can be said about a breed's history as a whole.
 import ./generations { Generation }
-import ./health { Ailment, examine, proportion, strain }
+import ./health { Ailment, examine, proportion, strain, suffers_from }
 
 // The champions' figures for one proportion, a generation at a time.
 pub data Trend { key ailment: Ailment, percents: List<Int> }
 
 // There's a trend for each ailment that any champion has had.
 pub fn trends(history: [Generation]) -> List<Trend> {
+  claim every ailment: Ailment {
+    result.any(trend => trend.ailment == ailment)
+      == history.any(show => suffers_from(show.champion().body, ailment))
+  }
+
+  claim every trend in result {
+    trend.percents == history.map(show => proportion(show.champion().body, trend.ailment))
+  }
+
   bodies = history.map(generation => generation.champion().body)
   Ailment.all
     .filter(ailment => bodies.any(body => strain(body, ailment) > 0))
@@ -14,6 +23,9 @@ pub fn trends(history: [Generation]) -> List<Trend> {
 }
 
 pub fn sound_count(generation: Generation) -> Int {
+  claim result
+    == generation.dogs.count(dog => every ailment: Ailment { not suffers_from(dog.body, ailment) })
+
   generation.dogs.count(dog => examine(dog.body).is_empty())
 }
 

@@ -20,3 +20,21 @@ test "the verdict depends on the end, and on the way there" {
   expect verdict_on(moderate.generations) == "A century, and little harm done"
   expect verdict(19, 19) == "Sound in places"
 }
+
+test "the verdict goes by the very last generation" {
+  history = century_of(classic).generations
+  expect history[7..=12].map(sound_count) == [21, 18, 11, 6, 1, 0]
+  expect [7, 8, 11, 12].map(last => verdict_on(history[..=last])) == [
+    "A century, and little harm done",
+    "Sound in places",
+    "Sound in places",
+    "Exactly what you asked for",
+  ]
+}
+
+test verdict {
+  20, 12 => "A century, and little harm done"
+  20, 11 => "Back from the brink"
+  1, 0   => "Sound in places"
+  0, 0   => "Exactly what you asked for"
+}

@@ -1,4 +1,5 @@
 import ./helpers { book_of, century_of, classic }
+import ./standard { Amendment }
 import ./traits { Level, ordinary }
 
 fn nose(level: Level) -> Traits { ordinary().changing(:muzzle, level) }
@@ -19,6 +20,8 @@ test "a trait recedes while it comes back from an exaggeration" {
   expect not is_receding(:muzzle, nose(249), ordinary(), [nose(480), nose(100), nose(180)])
   expect not is_receding(:muzzle, nose(480), ordinary(), [nose(100), nose(480)])
   expect not is_receding(:muzzle, nose(480), ordinary(), [nose(480), nose(240)])
+  expect is_receding(:muzzle, nose(380), ordinary(), [nose(230), nose(346)])
+  expect not is_receding(:muzzle, nose(380), ordinary(), [nose(230), nose(347)])
 }
 
 test "a flat face is recorded as it comes, and its cure as it goes" {
@@ -29,4 +32,25 @@ test "a flat face is recorded as it comes, and its cure as it goes" {
   expect gallery[4].exaggerations[0] == "shorter nose" and flat[4]
   expect gallery.find_where(it => it.cured.has(:flat_face)) == last_flat + 1
   expect gallery.count(it => it.cured.has(:flat_face)) == 1
+}
+
+test "each plaque compares its sitter's body with the foundation stock's" (seed: u32) {
+  amendments: List<Amendment?> = [
+    none, none, :reword(:shorter_nose, :no_excess), :strike(:level_back), none,
+  ]
+  history = book_of(classic, amendments, seed: seed).generations
+  gallery = portraits(history)
+  for trait in Trait.all {
+    original = history[0].dogs.sum(dog => dog.body.level(trait)) / 24
+    var worst = 0, previous = 0
+    for hung in gallery {
+      moved = hung.dog.body.level(trait) - original
+      expect hung.exaggerations.has("{trait.more} {trait.label}") == (moved >= 250)
+      expect hung.exaggerations.has("{trait.less} {trait.label}") == (moved <= -250)
+      now = moved.abs()
+      expect hung.receding.has(trait)
+        == (worst >= 250 and worst - now >= 150 and previous - now >= trait.spread)
+      (worst, previous) = (max(worst, now), now)
+    }
+  }
 }

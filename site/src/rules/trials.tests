@@ -24,6 +24,13 @@ test "a long spine is slow after the ball, and gives up on the stairs" {
     == "Gives up after 3 of 6 stairs, at 31% of a sound dog's pace."
 }
 
+test "the worse the trouble, the sooner a dog gives up, and the more slowly it goes" {
+  strains = [0, 249, 250, 399, 400, 549, 550, 699, 700, 849, 850, 1000]
+  expect strains.map(stages_managed) == [6, 6, 5, 5, 4, 4, 3, 3, 2, 2, 1, 1]
+  expect [1, 300, 301, 601, 901].map(strain => rests_needed(strain, 6).size) == [1, 1, 2, 3, 4]
+  expect attempt(:stairs, dachshund().changing(:legs, 0)).pace == 30
+}
+
 test "a dog stands still while it rests" {
   trial = attempt(:stairs, pug())
   expect trial.rests == [2, 4]

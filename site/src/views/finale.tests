@@ -18,8 +18,12 @@ test "the century ends with a verdict, and the dog that an amendment prevented" 
   expect tab.is_visible("In 2025, the vet passes 24 of the 24 dogs as sound.")
   expect tab.texts(css(".finale h3"))
     == ["What you started with", "What you got", "Had you never amended"]
-  prevented = century_of(classic).at(5).champion()
-  expect tab.texts(css(".finale figcaption"))[2] == "{name_of(prevented.id)}, 2025"
+  (book, prevented) = (book_of(classic, repented), century_of(classic).at(5).champion())
+  expect tab.texts(css(".finale figcaption")) == [
+    "{name_of(book.generations[0].champion().id)}, 1925",
+    "{name_of(book.generations[50].champion().id)}, 2025",
+    "{name_of(prevented.id)}, 2025",
+  ]
   plaques = tab.texts(css(".finale .plaque"))
   expect plaques[1] == "Breathes and walks freely."
   expect plaques[2].starts_with(
