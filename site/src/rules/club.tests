@@ -37,3 +37,5 @@ test "a club without its amendments has come just as far" {
   amended = club_of(classic, [none, :add(:merry_tail)])
   expect amended.unamended() == club_of(classic, [none, none])
 }
+
+expect BreedName.of("é".repeat(30)) is not none and BreedName.of("é".repeat(31)) is none

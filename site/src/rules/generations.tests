@@ -30,7 +30,7 @@ test "only the best four of each sex become parents" (seed: u32) {
     for id in [parents.sire, parents.dam] {
       points = show.points(show.dogs[id.entry])
       rivals = show.dogs.filter(other => other.id.is_male() == id.is_male())
-      expect rivals.count(rival => show.points(rival) > points) < stud_count
+      expect rivals.count(rival => show.points(rival) > points) < 4
     }
   }
 }

@@ -81,3 +81,44 @@ test "the committee breaks up if another tab rides on" {
   ride_to(open_tab("/"), 1965)
   expect tab.count(css(".committee")) == 0 and current_year(tab) == "1965"
 }
+
+test "one of two clauses can be struck out" {
+  tab = open_club(club_of([:level_back, :merry_tail], [none]))
+  carry(tab, "Amend a merry tail", "nothing: strike it out")
+  ride_to(tab, 1965)
+  expect clauses(tab) == "a level back"
+}
+
+// What all three rooms say about the floor that's being visited. It leaves out the counts of
+// puppies, which aren't born until the next ride, and the amendment that was made there.
+fn read_floor(tab: BrowserTab) -> List<Text> {
+  tab.click("Stud book")
+  records = tab.texts(css(".pedigree li, .results .hint, .results tbody tr > :not(:last-child)"))
+  tab.click("Portrait gallery")
+  gallery = tab.texts(css(".painting figcaption, .exaggerations, .plaque li, .trend figcaption"))
+  tab.click("Show ring")
+  records + gallery + tab.texts(css(".lineup li, .report, .scorecard li, .total, .news"))
+}
+
+test "after a century of amendments, each earlier floor reads as it did at the time" {
+  set_time_limit(120s)
+  tab = open_club(club_of(classic, [none]))
+  motions = [
+    ("a new clause", "a merry tail"),
+    ("Amend a shorter nose", "room to breathe"),
+    ("Amend a level back", "nothing: strike it out"),
+    ("Amend legs in proportion", "nothing to excess"),
+  ]
+  var seen = List<List<Text>>()
+  for i, (clause, words) in motions {
+    seen.push(read_floor(tab))
+    carry(tab, clause, words)
+    ride_to(tab, 1965 + 20 * i)
+  }
+
+  expect clauses(tab) == "room to breathe; nothing to excess; a merry tail"
+  for i, then in seen {
+    tab.click("{1945 + 20 * i}")
+    expect then.size > 24 * 6 and read_floor(tab) == then
+  }
+}

@@ -19,6 +19,17 @@ test "the gallery has a champion for each decade up to the floor that's being vi
     == ["{names[0]}, 1925", "{names[1]}, 1935", "{names[2]}, 1945"]
 }
 
+test "all the portraits are painted to one scale, which the largest dog fits" {
+  tab = open_club(club_of([:imposing], [none, none]))
+  sitters = portraits(book_of([:imposing], [none, none]).generations).map(it => it.dog)
+  largest = sitters.map(room_for).max() else panic("no portraits")
+  tab.click("Portrait gallery")
+  for i in 1..=5 {
+    frame = tab.attribute(css(".gallery > ol > li:nth-child({i}) .likeness"), "viewBox") else ""
+    expect (frame.words().list()[2].to_float() else 0.0).is_near(largest, 0.1)
+  }
+}
+
 test "the plaques record the exaggeration, the trouble, the amendment and the recovery" {
   tab = open_club(club_of([:shorter_nose], repented))
   body = book_of([:shorter_nose], repented).at(2).champion().body

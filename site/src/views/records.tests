@@ -1,5 +1,6 @@
 import test_tabs { BrowserTab, css }
 import ../rules/helpers { book_of, classic, club_of }
+import ../rules/names { ordinal }
 import ../rules/phrases { Phrase }
 import ../rules/standard { Amendment }
 import ../visits { open_club }
@@ -55,6 +56,31 @@ test "a show's results go by that year's standard, and the winners have the pupp
   expect tab.is_visible("Judged for “a shorter nose”.")
   puppies = column(tab, 6).map(text => text.to_int() else panic("not a count"))
   expect puppies.sum() == 48 and puppies[0] > 0 and puppies[23] == 0
+}
+
+test "the results and the pedigree place each dog by the standard of its own show" {
+  amendments: List<Amendment?> = [none, :reword(:shorter_nose, :merry_tail)]
+  tab = open_club(club_of([:shorter_nose], amendments))
+  book = book_of([:shorter_nose], amendments)
+  tab.click("Stud book")
+  expect tab.texts(css(".records option")) == List.filled_by(21, i => "{1925 + 2 * i}")
+
+  tab.type("Year of the show", "1947")
+  by_tail = book.generations[11].dogs.sorted_by(dog => -dog.body.level(:curl))
+  curls = by_tail.map(dog => dog.body.level(:curl))
+  expect column(tab, 2) == by_tail.map(dog => name_of(dog.id))
+  expect column(tab, 1) == curls.map(curl => "{1 + curls.count(other => other > curl)}")
+
+  // The parents of 1947 were shown in 1945, when it was noses that counted.
+  noses = book.generations[10].dogs.map(dog => dog.body.level(:muzzle))
+  for dog in by_tail[..4] {
+    tab.click(css(".results button", text: name_of(dog.id)))
+    parents = dog.parents else panic("no parents")
+    expect tab.texts(css("[aria-label=Parents] small")) == [parents.sire, parents.dam].map(id => {
+      if noses.find(noses.min() else 0) == id.entry { return "Champion of 1945" }
+      "{ordinal(1 + noses.count(other => other < noses[id.entry]))} of 24 in 1945"
+    })
+  }
 }
 
 test "a name in the results opens that dog's pedigree" {

@@ -1,6 +1,7 @@
 import test_tabs { css }
 import ../rules/helpers { book_of, classic, club_of }
 import ../rules/anatomy { measure }
+import ../rules/health { examine }
 import ../visits { open_club }
 
 test "a cause gives both lengths, their proportion and the limit" {
@@ -53,5 +54,16 @@ test "a caliper is drawn as long as its label says" with test_tabs {
   for (side, length) in [("left", 150), ("right", measure(body, :legs))] {
     path = tab.attribute(css(".caliper.label-{side} .halo"), "d") else panic("no caliper")
     expect path.split('M').list()[1].ends_with(" -{length}.0")
+  }
+}
+
+test "the report is about whichever dog is in the ring" with test_tabs {
+  tab = open_club(club_of(classic, [none]))
+  reports = book_of(classic, [none]).at(1).ranking().map(dog => examine(dog.body).map(cause))
+  expect reports.any(it => it.is_empty()) and reports.any(it => it.size > 1)
+  for i, causes in reports {
+    tab.click(css(".lineup li:nth-child({i + 1}) button"))
+    expect tab.texts(css(".report .cause")) == causes
+    expect tab.count(css(".all-clear")) == Int(causes.is_empty())
   }
 }
