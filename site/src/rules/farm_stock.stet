@@ -7,7 +7,7 @@ pub proof fn farm_genes_are_sound(genes: Traits) {
   require every trait: Trait { genes.excess(trait) <= 2 * trait.spread }
   claim every ailment: Ailment { not suffers_from(express(genes), ailment) }
 
-  prove every trait: Trait { express(genes).excess(trait) <= farm_range(trait) } by { cases trait }
+  prove every trait: Trait { express(genes).excess(trait) <= farm_range(trait) }
 
   farm_body_is_sound(express(genes))
 }
