@@ -24,13 +24,14 @@ pub type Dog {
   // The judges and the vet look at the body, so it has to be the one that these genes build.
   claim @body == express(@genes)
   claim (@parents is none) == (@id.generation == 0)
+  // The lobby calls the foundation stock sound, and its ghost runs with no vet's report beside it.
+  claim if @id.generation == 0 {
+    every ailment: Ailment { not suffers_from(@body, ailment) }
+  }
 
 // A farm dog, such as the club began with. These vary twice as much as a litter does.
 pub fn founder(entry: Entry, edit rng: Rng) -> Dog {
   claim result.id == DogId { generation: 0, entry } and result.parents is none
-
-  // The lobby says so, and the ghost of 1925 runs the courses with no vet's report beside it.
-  claim every ailment: Ailment { not suffers_from(result.body, ailment) }
 
   genes = Traits.from(trait => varied(trait.ordinary, 2 * trait.spread, edit rng))
   proof farm_genes_are_sound(genes)
