@@ -77,7 +77,8 @@ pub proof fn places_follow_the_marks(show: Generation, one: Dog, other: Dog) {
 // The next generation, which will be judged by `standard`. Its parents were chosen at this show.
 pub fn Generation.bred(self, standard: Standard, edit rng: Rng) -> Generation {
   claim result.number == @number + 1 and result.standard == standard
-  claim descends_from(result, self) and is_bred_from_winners(result, self)
+  claim descends_from(result, self)
+  claim is_bred_from_winners(result, self)
 
   ranking = @ranking()
   sires = ranking.filter(dog => dog.id.is_male())
