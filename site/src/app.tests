@@ -79,6 +79,23 @@ test "starting over asks first" {
   expect tab.texts(css("h1")) == ["The Breed Standard"]
 }
 
+test "starting over in a tab that has been asleep doesn't throw away a breed that it never saw" {
+  tab = open_club(club_of(classic, [none]))
+  newer = Club { ..club_of([:merry_tail], [none, none], seed: 2), breed: "Sofa Hound" }
+  tab.store(:local, "breed-standard", json.fill(`{"club": ?}`, newer), is_heard: false)
+  tab.click("New breed")
+  expect tab.has_text(
+    css("dialog"),
+    "The Test Hound's stud book and portraits will be thrown away.",
+  )
+  tab.click("Start over")
+  expect tab.texts(css("h1")) == ["Sofa Hound"]
+  expect tab.has_text(
+    css(".toasts"),
+    "Your breed has changed in another tab, so nothing was thrown away.",
+  )
+}
+
 test "a saved record that no player could have made opens the lobby" {
   tab = open_club(each(forged_clubs()))
   expect tab.texts(css("h1")) == ["The Breed Standard"]

@@ -1,4 +1,4 @@
-import test_tabs { css, open_tab }
+import test_tabs { css, open_tab, wait }
 import ./rules/helpers { classic, club_of, forged_clubs }
 import ./visits { current_year, open_club, ride_to }
 
@@ -30,6 +30,33 @@ test "a link asks before it replaces the player's own breed" {
   tab.visit("/?breed={code_for(friends_club())}")
   tab.click("Open it")
   expect tab.texts(css("h1")) == ["Chien très ~long?"]
+}
+
+test "a link to one's own breed, as it once was, says how many years would be lost" {
+  tab = open_club(club_of(classic, [none, none, none, none, none]))
+  tab.visit("/?breed={code_for(club_of(classic, [none]))}")
+  expect tab.texts(css("dialog :is(h2, p)")) == [
+    "Open the Test Hound?",
+    "It has reached 1945, and will take the place of your Test Hound, which has reached 2025.",
+  ]
+}
+
+test "a yes to a link doesn't throw away a breed that was founded after the question" {
+  asking = open_club(club_of(classic, [none]))
+  asking.visit("/?breed={code_for(friends_club())}")
+  other = open_tab("/")
+  other.click("New breed")
+  other.click("Start over")
+  other.type("Name of the breed", "Sofa Hound")
+  other.click("a rich color")
+  other.click("Sign it, and step into the elevator")
+  wait(5s)
+
+  asking.click("Open it")
+  expect other.texts(css("h1")) == ["Sofa Hound"]
+  expect asking.has_text(css("dialog"), "will take the place of your Sofa Hound")
+  asking.click("Open it")
+  expect other.texts(css("h1")) == ["Chien très ~long?"]
 }
 
 test "a link that's broken or forged is turned away" {
