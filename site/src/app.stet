@@ -1,21 +1,19 @@
 import widgets/dialog
 import widgets/toasts
+import ./consent
 import ./elevator
+import ./rules/saved { Saved }
 import ./sharing
 import ./state
 import ./views/landing { Landing }
 import ./views/lobby { Lobby }
 import ./views/ride { Ride }
 
-// A stud book is only thrown away once the player has said yes, and nothing else writes the record.
-claim before state.discard_for(_) { dialog.confirm returned true }
+// A stud book is only thrown away once the player has said yes to a question about that very one,
+// and nothing else writes the record.
+claim before Saved.discard(_, own, other) { consent.may_discard(own, other) returned true }
 
-claim never uses Storage.set except [
-  state.record_ride,
-  state.adopt,
-  state.propose,
-  state.discard_for,
-]
+claim never uses Storage.set except [state.record_ride, state.adopt, state.propose, state.discard]
 
 view Page() {
   task open_link { await sharing.accept_link() }

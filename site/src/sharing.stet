@@ -3,8 +3,8 @@ import browser
 import codec
 import json
 import router
-import widgets/dialog
 import widgets/toasts
+import ./consent
 import ./rules/club { Club }
 import ./state
 
@@ -30,16 +30,9 @@ pub fn accept_link() {
   }
 
   if shared == state.club or state.adopt(shared) { return }
-  if state.club is some(own) and await may_replace(own, shared) { state.discard_for(shared) }
-}
-
-fn may_replace(own: Club, shared: Club) -> Bool {
-  await dialog.confirm(
-    "Open the {shared.breed}?",
-    detail: "It will take the place of your {own.breed}.",
-    accept: "Open it",
-    is_destructive: true,
-  )
+  if state.club is some(own) and await consent.may_discard(own, shared) {
+    _ = state.discard(own, shared)
+  }
 }
 
 fn code_for(club: Club) -> Text { codec.base64_url(json.encode(club)) }

@@ -19,7 +19,7 @@ pub live proposal: Amendment? = if @saved.value.proposal is some(amendment)
   none
 }
 
-// These three go by the newest saved value, which this tab may not have heard of yet.
+// These four go by the newest saved value, which this tab may not have heard of yet.
 pub fn record_ride(arriving: Club) -> Bool { @saved.change(it => it.record_ride(arriving)) }
 
 pub fn adopt(shared: Club) -> Bool { @saved.change(it => it.adopt(shared)) }
@@ -27,4 +27,4 @@ pub fn adopt(shared: Club) -> Bool { @saved.change(it => it.adopt(shared)) }
 pub fn propose(amendment: Amendment?) { @saved.change(it => it.propose(amendment)) }
 
 // Throws the stud book away, so the player has to be asked first.
-pub fn discard_for(other: Club?) { @saved.set(Saved(other)) }
+pub fn discard(own: Club, other: Club?) -> Bool { @saved.change(it => it.discard(own, other)) }

@@ -5,8 +5,9 @@ import ./standard { Amendment }
 
 // There's room for just one proposal, which is how a stop allows just one amendment.
 pub type Saved { pub readonly club: Club? = none, pub readonly proposal: Amendment? = none }
-  // No tab can alter or lose a generation that's on record, whatever it was showing.
-  claim every method { keeps_history(old @club, @club) }
+  // No tab can alter or lose a generation that's on record, whatever it was showing, except by
+  // throwing away a stud book that the player was asked about.
+  claim every method except [discard] { keeps_history(old @club, @club) }
 
 pub Saved is Json
 
@@ -59,3 +60,13 @@ pub fn Saved.adopt(edit self, shared: Club) -> Bool {
 }
 
 pub fn Saved.propose(edit self, amendment: Amendment?) { @proposal = amendment }
+
+// Throws a stud book away, and returns false unless the record is still the one that the player was
+// asked about.
+pub fn Saved.discard(edit self, asked_about: Club, other: Club?) -> Bool {
+  claim result == (old @club == asked_about)
+  claim if result { @club == other and @proposal is none } else { identical(self, old self) }
+
+  (@club, @proposal) = (other, none)
+  true
+}

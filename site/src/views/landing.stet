@@ -1,7 +1,7 @@
 // What's outside the elevator's doors.
 import icons { Icon }
-import widgets/dialog
 import widgets/tabs
+import ../consent
 import ../elevator
 import ../rules/club { Club }
 import ../rules/dogs { Entry }
@@ -90,11 +90,5 @@ view Stop(club: Club, book: Studbook, floor: Floor, edit room: Room) {
 }
 
 fn start_over(club: Club) {
-  is_sure = await dialog.confirm(
-    "Start a new breed?",
-    detail: "The {club.breed}'s stud book and portraits will be thrown away.",
-    accept: "Start over",
-    is_destructive: true,
-  )
-  if is_sure { state.discard_for(none) }
+  if await consent.may_discard(club, none) { _ = state.discard(club, none) }
 }
