@@ -1,6 +1,7 @@
 // The question that comes before a stud book is thrown away.
 import widgets/dialog
 import ./rules/club { Club }
+import ./rules/studbook { year_at }
 
 // Asks whether `own` may make way for a friend's club, or with none, for a fresh start.
 pub fn may_discard(own: Club, other: Club?) -> Bool {
@@ -9,7 +10,9 @@ pub fn may_discard(own: Club, other: Club?) -> Bool {
   if other is some(shared) {
     return await dialog.confirm(
       "Open the {shared.breed}?",
-      detail: "It will take the place of your {own.breed}.",
+      // The link may be to the player's own breed, as it once was.
+      detail: "It has reached {year_at(shared.rides.size)}, and will take the place of your "
+        + "{own.breed}, which has reached {year_at(own.rides.size)}.",
       accept: "Open it",
       is_destructive: true,
     )

@@ -29,9 +29,11 @@ pub fn accept_link() {
     return
   }
 
-  if shared == state.club or state.adopt(shared) { return }
-  if state.club is some(own) and await consent.may_discard(own, shared) {
-    _ = state.discard(own, shared)
+  // If another tab changes the record while the question is open, it's asked afresh.
+  while shared != state.club and not state.adopt(shared) {
+    own = state.club else return
+    if not await consent.may_discard(own, copy shared) { return }
+    if state.discard(own, copy shared) { return }
   }
 }
 

@@ -1,6 +1,6 @@
 import test_tabs { css, open_tab, wait }
 import ./rules/helpers { classic, club_of, forged_clubs }
-import ./visits { current_year, open_club, ride_to }
+import ./visits { current_year, open_club, recorded, ride_to }
 
 with test_tabs
 
@@ -57,6 +57,33 @@ test "a yes to a link doesn't throw away a breed that was founded after the ques
   expect asking.has_text(css("dialog"), "will take the place of your Sofa Hound")
   asking.click("Open it")
   expect other.texts(css("h1")) == ["Chien très ~long?"]
+}
+
+test "a yes to a link is only taken for the record that the question described" {
+  (own, rode_on) = (club_of(classic, [none]), club_of(classic, [none, none]))
+  (newest, is_heard) = (each(own, rode_on, club_of([:merry_tail], [none])), each(true, false))
+  tab = open_club(own)
+  tab.visit("/?breed={code_for(friends_club())}")
+  tab.store(:local, "breed-standard", json.fill(`{"club": ?}`, newest), is_heard: is_heard)
+  tab.click("Open it")
+  if newest != own {
+    expect tab.has_text(
+      css("dialog"),
+      "your Test Hound, which has reached {1925 + 20 * newest.rides.size}.",
+    )
+    tab.click("Cancel")
+  }
+
+  expect tab.count(css("dialog")) == 0
+  expect recorded(tab).club == if newest == own { friends_club() } else { newest }
+}
+
+test "a link is opened if another tab starts over while it's asking" {
+  tab = open_club(club_of(classic, [none]))
+  tab.visit("/?breed={code_for(friends_club())}")
+  tab.store(:local, "breed-standard", none)
+  tab.click("Open it")
+  expect tab.count(css("dialog")) == 0 and recorded(tab).club == friends_club()
 }
 
 test "a link that's broken or forged is turned away" {

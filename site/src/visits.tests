@@ -2,6 +2,7 @@
 import json
 import test_tabs { BrowserTab, css, open_blank_tab, wait }
 import ./rules/club { Club }
+import ./rules/saved { Saved }
 
 // Opens the page for a player who has already come this far.
 pub fn open_club(club: Club) -> BrowserTab {
@@ -9,6 +10,12 @@ pub fn open_club(club: Club) -> BrowserTab {
   tab.store(:local, "breed-standard", json.fill(`{"club": ?}`, club))
   tab.visit("/")
   tab
+}
+
+// What's in the browser's storage, whatever this tab is showing.
+pub fn recorded(tab: BrowserTab) -> Saved {
+  text = tab.stored(:local, "breed-standard") else panic("nothing is saved")
+  json.try_decode<Saved>(text) else panic("the record can't be read")
 }
 
 pub fn ride_to(tab: BrowserTab, year: Int) {

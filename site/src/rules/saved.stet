@@ -67,6 +67,7 @@ pub fn Saved.discard(edit self, asked_about: Club, other: Club?) -> Bool {
   claim result == (old @club == asked_about)
   claim if result { @club == other and @proposal is none } else { identical(self, old self) }
 
+  if @club != asked_about { return false }
   (@club, @proposal) = (other, none)
   true
 }
