@@ -1,3 +1,4 @@
+import json
 import test_tabs { BrowserTab, css, open_tab }
 import ../rules/helpers { classic, club_of }
 import ../visits { current_year, open_club, ride_to }
@@ -80,6 +81,37 @@ test "the committee breaks up if another tab rides on" {
   tab.click("a merry tail")
   ride_to(open_tab("/"), 1965)
   expect tab.count(css(".committee")) == 0 and current_year(tab) == "1965"
+}
+
+test "a tab that has been asleep can't amend a later stop, or withdraw the amendment made there" {
+  is_withdrawing = each(false, true)
+  tab = open_club(club_of(classic, [none]))
+  carry(tab, "a new clause", "a rich color")
+  later =
+    json.fill(`{"club": ?, "proposal": {"add": "easy_breath"}}`, club_of(classic, [none, none]))
+  tab.store(:local, "breed-standard", later, is_heard: false)
+  if is_withdrawing { tab.click("Withdraw") } else { carry(tab, "a new clause", "a merry tail") }
+  expect current_year(tab) == "1965"
+  expect tab.texts(css(".rider .wording")) == ["Add “room to breathe”."]
+  expect tab.has_text(
+    css(".toasts"),
+    "Your breed has changed in another tab, so nothing was amended.",
+  )
+}
+
+test "a motion on a clause that another tab has done away with isn't carried in silence" {
+  tab = open_club(club_of(classic, [none, none]))
+  tab.click("Amend a clause")
+  tab.click("a merry tail")
+  struck = club_of(classic, [none, :strike(:shorter_nose)])
+  tab.store(
+    :local,
+    "breed-standard",
+    json.fill(`{"club": ?, "proposal": {"add": "easy_breath"}}`, struck),
+  )
+  tab.click("Carry the motion")
+  expect tab.texts(css(".rider .wording")) == ["Add “room to breathe”."]
+  expect tab.has_text(css(".toasts"), "so nothing was amended.")
 }
 
 test "one of two clauses can be struck out" {
