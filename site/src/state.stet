@@ -24,7 +24,9 @@ pub fn record_ride(arriving: Club) -> Bool { @saved.change(it => it.record_ride(
 
 pub fn adopt(shared: Club) -> Bool { @saved.change(it => it.adopt(shared)) }
 
-pub fn propose(amendment: Amendment?) { @saved.change(it => it.propose(amendment)) }
+pub fn propose(amending: Club, amendment: Amendment?) -> Bool {
+  @saved.change(it => it.propose(amending, amendment))
+}
 
 // Throws the stud book away, so the player has to be asked first.
 pub fn discard(own: Club, other: Club?) -> Bool { @saved.change(it => it.discard(own, other)) }

@@ -59,7 +59,19 @@ pub fn Saved.adopt(edit self, shared: Club) -> Bool {
   true
 }
 
-pub fn Saved.propose(edit self, amendment: Amendment?) { @proposal = amendment }
+// Sets the amendment for the next ride, or with none, withdraws it. It returns false unless the
+// record is still the one that the player was amending, and could ride on with that amendment.
+pub fn Saved.propose(edit self, amending: Club, amendment: Amendment?) -> Bool {
+  claim result == (old @club == amending and amending.after_ride(amendment).studbook() is not none)
+  claim if result {
+    @club == old @club and @proposal == amendment
+  } else {
+    identical(self, old self)
+  }
+
+  @proposal = amendment
+  true
+}
 
 // Throws a stud book away, and returns false unless the record is still the one that the player was
 // asked about.

@@ -2,7 +2,7 @@ import ./helpers { classic, club_of, forged_clubs }
 
 test "a ride is recorded from the floor that the record is on, and uses up the proposal" {
   var saved = Saved(club_of(classic, [none]))
-  saved.propose(:add(:merry_tail))
+  expect saved.propose(club_of(classic, [none]), :add(:merry_tail))
   arriving = club_of(classic, [none, :add(:merry_tail)])
   expect saved.record_ride(arriving) and saved == Saved(arriving)
 }

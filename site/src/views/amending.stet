@@ -13,6 +13,8 @@ import ./phrase_book { PhraseBook }
 pub view Onward(club: Club, book: Studbook, floor: Floor, on.finish) {
   var is_amending = false
 
+  fn propose(amendment: Amendment?) { _ = state.propose(club, amendment) }
+
   if floor < book.floor {
     if club.rides[floor].amendment is some(amendment) {
       <Rider amendment={amendment} floor={floor}/>
@@ -24,7 +26,7 @@ pub view Onward(club: Club, book: Studbook, floor: Floor, on.finish) {
   } else if floor < top_floor {
     if state.proposal is some(amendment) {
       <Rider amendment={amendment} floor={floor}>
-        <button class="link" on.click={state.propose(none)}>"Withdraw"</button>
+        <button class="link" on.click={propose(none)}>"Withdraw"</button>
       </Rider>
     }
     <div class="onward">
@@ -46,7 +48,7 @@ pub view Onward(club: Club, book: Studbook, floor: Floor, on.finish) {
       standard={book.standard()}
       on.close={@is_amending = false}
       on.carry={
-        state.propose(value)
+        propose(value)
         @is_amending = false
       }
     />
