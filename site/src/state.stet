@@ -1,5 +1,6 @@
 // The player's club, which is kept in the browser.
 import storage
+import widgets/toasts
 import ./rules/club { Club }
 import ./rules/saved { Saved }
 import ./rules/standard { Amendment }
@@ -30,3 +31,8 @@ pub fn propose(amending: Club, amendment: Amendment?) -> Bool {
 
 // Throws the stud book away, so the player has to be asked first.
 pub fn discard(own: Club, other: Club?) -> Bool { @saved.change(it => it.discard(own, other)) }
+
+// Tells the player why one of those was refused.
+pub fn say_overtaken(outcome: Str) {
+  toasts.show("Your breed has changed in another tab, so {outcome}.", kind: :warning)
+}

@@ -69,6 +69,7 @@ pub fn Saved.propose(edit self, amending: Club, amendment: Amendment?) -> Bool {
     identical(self, old self)
   }
 
+  if @club != amending or amending.after_ride(amendment).studbook() is none { return false }
   @proposal = amendment
   true
 }

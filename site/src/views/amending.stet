@@ -13,7 +13,9 @@ import ./phrase_book { PhraseBook }
 pub view Onward(club: Club, book: Studbook, floor: Floor, on.finish) {
   var is_amending = false
 
-  fn propose(amendment: Amendment?) { _ = state.propose(club, amendment) }
+  fn propose(amendment: Amendment?) {
+    if not state.propose(club, amendment) { state.say_overtaken("nothing was amended") }
+  }
 
   if floor < book.floor {
     if club.rides[floor].amendment is some(amendment) {

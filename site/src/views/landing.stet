@@ -1,7 +1,6 @@
 // What's outside the elevator's doors.
 import icons { Icon }
 import widgets/tabs
-import widgets/toasts
 import ../consent
 import ../elevator
 import ../rules/club { Club }
@@ -92,9 +91,6 @@ view Stop(club: Club, book: Studbook, floor: Floor, edit room: Room) {
 
 fn start_over(club: Club) {
   if await consent.may_discard(club, none) and not state.discard(club, none) {
-    toasts.show(
-      "Your breed has changed in another tab, so nothing was thrown away.",
-      kind: :warning,
-    )
+    state.say_overtaken("nothing was thrown away")
   }
 }
