@@ -63,3 +63,19 @@ test "a ride doesn't overwrite another breed that has come as far" {
   wait(5s)
   expect current_year(tab) == "1945" and clauses(tab) == ["a merry tail"]
 }
+
+test "a ride that another tab has overtaken says so, and one that's recorded doesn't" {
+  tabs = [open_club(club_of(classic, [none])), open_tab("/")]
+  for i, words in ["a merry tail", "a rich color"] {
+    reword_first_clause(tabs[i], words)
+    tabs[i].click("Ride up to 1965")
+    wait(200ms)
+  }
+
+  wait(1s)
+  expect tabs[0].count(css(".toast")) == 0
+  expect tabs[1].has_text(
+    css(".toast"),
+    "Your breed has changed in another tab, so this ride was called off.",
+  )
+}
