@@ -1,0 +1,42 @@
+// A tab that's asleep, or in the browser's history, doesn't hear what the others save.
+import json
+import test_tabs { BrowserTab, css, open_blank_tab, wait }
+import ./rules/helpers { classic, club_of }
+import ./visits { recorded }
+
+with test_tabs
+
+table Move   | clicks: Str {
+  sign       | "a merry tail; Sign it, and step into the elevator"
+  ride       | "Ride up to 1965"
+  amend      | "Amend instead; a merry tail; Carry the motion"
+  withdraw   | "Withdraw"
+  start_over | "New breed; Start over"
+}
+
+fn with_proposal(club: Club) -> Saved {
+  var record = Saved(club)
+  expect record.propose(club, :add(:rich_color))
+  record
+}
+
+test "whatever's done in a tab that's out of date leaves the record alone, and the player is told" {
+  move = each(Move.all)
+  seen = if move == :sign { Saved(none) } else { with_proposal(club_of(classic, [none])) }
+  newest = each(
+    Saved(none),
+    with_proposal(club_of(classic, [none])),
+    with_proposal(club_of(classic, [none, none])),
+    with_proposal(club_of(classic, [none], seed: 2)),
+  )
+  tab = open_blank_tab()
+  tab.store(:local, "breed-standard", json.encode(seen))
+  tab.visit("/")
+  tab.store(:local, "breed-standard", json.encode(newest), is_heard: false)
+  for label in move.clicks.split_text("; ") { tab.click(label) }
+  wait(1s)
+
+  is_out_of_date = seen != newest
+  expect (recorded(tab) == newest) == is_out_of_date
+  expect tab.count(css(".toast"), showing: "changed in another tab") == Int(is_out_of_date)
+}
