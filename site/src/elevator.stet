@@ -44,13 +44,15 @@ pub action ascend(arriving: Club) {
     @revisited = none
     Window.scroll_to("top")
     await pass_the_years(champions)
+  } else {
+    state.say_overtaken("this ride was called off")
   }
 
   @journey = none
 
   // The button that began the ride has been left on the floor below.
   await next_draw()
-  Window.focus("in-the-ring")
+  if state.book is not none { Window.focus("in-the-ring") }
 }
 
 fn pass_the_years(champions: [Dog]) {
