@@ -52,3 +52,13 @@ test "the lobby offers just the phrases that can found a club" {
   founding = Phrase.all.filter(phrase => club_of([phrase], [none]).studbook() is not none)
   expect open_tab("/").texts(css(".phrase")) == founding.map(phrase => "{phrase.words}")
 }
+
+test "a standard that hasn't been signed yet outlasts a reload" {
+  tab = open_tab("/")
+  tab.type("Name of the breed", "Sofa Hound")
+  tab.click("a level back")
+  tab.click("a merry tail")
+  tab.reload()
+  expect tab.value("Name of the breed") == "Sofa Hound"
+  expect tab.texts(css(".draft .words")) == ["a level back", "a merry tail"]
+}
