@@ -1,5 +1,6 @@
-import test_tabs { css, open_tab, wait }
-import ../rules/helpers { club_of }
+import json
+import test_tabs { BrowserTab, css, open_tab, wait }
+import ../rules/helpers { classic, club_of }
 
 with test_tabs
 
@@ -61,4 +62,54 @@ test "a standard that hasn't been signed yet outlasts a reload" {
   tab.reload()
   expect tab.value("Name of the breed") == "Sofa Hound"
   expect tab.texts(css(".draft .words")) == ["a level back", "a merry tail"]
+}
+
+type Mishap = reloaded | closed | reloaded_as_the_doors_close | breed_from_elsewhere | overtaken
+
+// Returns a tab that's back in the lobby.
+fn suffer(tab: BrowserTab, mishap: Mishap) -> BrowserTab {
+  if mishap is :reloaded_as_the_doors_close | :overtaken { tab.click(sign) }
+  match mishap {
+    :reloaded | :reloaded_as_the_doors_close => tab.reload()
+    :closed => {
+      tab.close()
+      return open_tab("/")
+    }
+    :breed_from_elsewhere | :overtaken => {
+      tab.store(:local, "breed-standard", json.fill(`{"club": ?}`, club_of(classic, [none])))
+      wait(1s)
+      start_over(tab)
+    }
+  }
+
+  tab
+}
+
+fn start_over(tab: BrowserTab) {
+  tab.click("New breed")
+  tab.click("Start over")
+}
+
+fn written(tab: BrowserTab) -> List<Text> {
+  [tab.value("Name of the breed")].list() + tab.texts(css(".draft .words"))
+}
+
+test "whatever is written in the lobby is kept through any mishap" {
+  (mishap, last_step) =
+    (each(Mishap.all), each("a rich color", "Remove a merry tail", "Surprise me"))
+  tab = open_tab("/")
+  tab.type("Name of the breed", "Chien très long ")
+  for label in ["a level back", "a merry tail", last_step] { tab.click(label) }
+  before = written(tab)
+  expect before.size >= 2 and written(suffer(tab, mishap)) == before
+}
+
+test "once a standard is on record, the next breed begins with a blank sheet" {
+  tab = open_tab("/")
+  tab.type("Name of the breed", "Sofa Hound")
+  tab.click("a level back")
+  tab.click(sign)
+  wait(5s)
+  start_over(tab)
+  expect written(tab) == [""]
 }
