@@ -1,6 +1,7 @@
 import widgets/dialog
 import widgets/toasts
 import ./consent
+import ./drafting
 import ./elevator
 import ./rules/saved { Saved }
 import ./sharing
@@ -13,7 +14,13 @@ import ./views/ride { Ride }
 // and nothing else writes the record.
 claim before Saved.discard(_, own, other) { consent.may_discard(own, other) returned true }
 
-claim never uses Storage.set except [state.record_ride, state.adopt, state.propose, state.discard]
+claim never uses Storage.set except [
+  state.record_ride,
+  state.adopt,
+  state.propose,
+  state.discard,
+  drafting.change,
+]
 
 view Page() {
   task open_link { await sharing.accept_link() }

@@ -1,6 +1,7 @@
 // The player's club, which is kept in the browser.
 import storage
 import widgets/toasts
+import ./drafting
 import ./rules/club { Club }
 import ./rules/saved { Saved }
 import ./rules/standard { Amendment }
@@ -21,7 +22,16 @@ pub live proposal: Amendment? = if @saved.value.proposal is some(amendment)
 }
 
 // These four go by the newest saved value, which this tab may not have heard of yet.
-pub fn record_ride(arriving: Club) -> Bool { @saved.change(it => it.record_ride(arriving)) }
+pub fn record_ride(arriving: Club) -> Bool {
+  if not @saved.change(it => it.record_ride(arriving)) { return false }
+
+  // The lobby's draft is kept until the club that it founds is safely in storage.
+  if arriving.rides.size == 1 and not @saved.has_failed {
+    drafting.change(it => it.file_away(arriving.standard))
+  }
+
+  true
+}
 
 pub fn adopt(shared: Club) -> Bool { @saved.change(it => it.adopt(shared)) }
 

@@ -2,6 +2,7 @@
 import icons { Icon }
 import random
 import ../art/figure { Figure }
+import ../drafting
 import ../rules/club { BreedName, Club, founding_topics, max_name_length }
 import ../rules/phrases { Phrase }
 import ../rules/standard { Standard, max_clauses }
@@ -15,9 +16,9 @@ const suggested_names: List<BreedName> = [
 
 pub view Lobby(on.found: Club) {
   var seed = u32(Random.below(1 << 32))
-  var name = ""
-  var clauses = List<Phrase>()
 
+  live name = drafting.draft.name
+  live clauses = drafting.draft.clauses
   live suggested_name = suggested_names[Int(@seed) % suggested_names.size]
   live breed: BreedName? = if @name.is_blank() {
     @suggested_name
@@ -27,17 +28,12 @@ pub view Lobby(on.found: Club) {
 
   live is_full = @clauses.size == max_clauses
 
-  fn toggle(phrase: Phrase) {
-    if @clauses.has(phrase) {
-      @clauses.retain(other => other != phrase)
-    } else if not @is_full {
-      @clauses.push(phrase)
-    }
-  }
+  fn toggle(phrase: Phrase) { drafting.change(it => it.toggle(phrase)) }
 
   fn suggest() {
     var rng = random.new(Random.below(1 << 32))
-    @clauses = rng.sample(Phrase.all.filter(phrase => founding_topics.has(phrase.topic)), 3)
+    surprise = rng.sample(Phrase.all.filter(phrase => founding_topics.has(phrase.topic)), 3)
+    drafting.change(it => it.rewrite(surprise))
   }
 
   fn found() {
@@ -75,7 +71,12 @@ pub view Lobby(on.found: Club) {
     <form class="parchment" on.submit={found()}>
       <label class="breed-name">
         <span class="eyebrow">"Name of the breed"</span>
-        <input value={edit @name} placeholder={@suggested_name} maxlength={max_name_length}/>
+        <input
+          value={@name}
+          on.input={drafting.change(it => it.name = copy value)}
+          placeholder={@suggested_name}
+          maxlength={max_name_length}
+        />
       </label>
       <p class="preamble">"The perfect specimen shall have"</p>
       <Draft clauses={@clauses} on.remove={toggle(value)}/>

@@ -64,13 +64,25 @@ test "a standard that hasn't been signed yet outlasts a reload" {
   expect tab.texts(css(".draft .words")) == ["a level back", "a merry tail"]
 }
 
-type Mishap = reloaded | closed | reloaded_as_the_doors_close | breed_from_elsewhere | overtaken
+type Mishap =
+  | reloaded
+  | closed
+  | reloaded_as_the_doors_close
+  | breed_from_elsewhere
+  | overtaken
+  | signed_with_storage_full
 
 // Returns a tab that's back in the lobby.
 fn suffer(tab: BrowserTab, mishap: Mishap) -> BrowserTab {
   if mishap is :reloaded_as_the_doors_close | :overtaken { tab.click(sign) }
   match mishap {
     :reloaded | :reloaded_as_the_doors_close => tab.reload()
+    :signed_with_storage_full => {
+      tab.set_storage_full(true)
+      tab.click(sign)
+      wait(5s)
+      tab.reload()
+    }
     :closed => {
       tab.close()
       return open_tab("/")
