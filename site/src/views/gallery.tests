@@ -1,6 +1,6 @@
 import test_tabs { css }
 import ../rules/anatomy { measure }
-import ../rules/helpers { book_of, club_of }
+import ../rules/helpers { book_of, classic, club_of }
 import ../rules/phrases { Phrase }
 import ../visits { open_club }
 
@@ -46,6 +46,15 @@ test "the plaques record the exaggeration, the trouble, the amendment and the re
       .count(it => it.starts_with("Recovered from “Snores while awake”: muzzle"))
     == 1
   expect tab.texts(css(".receding")).any(it => it.contains("nose"))
+}
+
+test "a nose that comes back by small steps is recorded as less extreme" {
+  tab = open_club(club_of(classic, repented, seed: 18))
+  tab.click("Portrait gallery")
+
+  // From 1965, it's 300, 231, 185, 161, 137, 105 and 100 levels short of the foundation stock's.
+  expect tab.has_text(css(".gallery > ol > li:nth-child(5) .exaggerations"), "shorter nose")
+  expect tab.texts(css(".gallery > ol > li:nth-child(9) .receding")).any(it => it.contains("nose"))
 }
 
 test "a recovery gives the proportion as it now is" {
