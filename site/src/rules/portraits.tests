@@ -54,3 +54,48 @@ test "each plaque compares its sitter's body with the foundation stock's" (seed:
     }
   }
 }
+
+// `distances` has each plaque's distance from the foundation stock, and `named` says which of them
+// call the trait less extreme.
+fn expect_recoveries_recorded(distances: [Int], named: [Bool]) {
+  for decade in 1..distances.size {
+    worst = distances[..decade].max() else 0
+    since = (distances[..decade].find_last(worst) else 0) + 1
+    has_recovered = worst >= 250 and distances[decade] <= worst - 150
+    if has_recovered { expect named[since..=decade].has(true) }
+    if named[decade] {
+      expect has_recovered and distances[decade] < distances[decade - 1]
+    }
+  }
+}
+
+type Step = Int where -60 <= it <= 160
+
+test "an exaggeration that comes back is recorded, at whatever pace, and no other" (
+  steps: [Step; 10],
+) {
+  var noses = List.filled(1, nose(30))
+  for step in steps {
+    noses.push(nose((noses[noses.size - 1].level(:muzzle) + step).clamp(0, 1000)))
+  }
+
+  expect_recoveries_recorded(
+    noses.map(body => body.excess(:muzzle)),
+    List.filled_by(noses.size, i => is_receding(:muzzle, noses[i], ordinary(), noses[..i])),
+  )
+}
+
+test "every recovery of a real breed is on a plaque" (seed: u32) {
+  amendments: List<Amendment?> = [
+    none, none, :reword(:shorter_nose, :no_excess), :strike(:level_back), none,
+  ]
+  history = book_of(classic, amendments, seed: seed).generations
+  gallery = portraits(history)
+  for trait in Trait.all {
+    original = typical(history[0]).level(trait)
+    expect_recoveries_recorded(
+      gallery.map(hung => (hung.dog.body.level(trait) - original).abs()),
+      gallery.map(hung => hung.receding.has(trait)),
+    )
+  }
+}
