@@ -93,12 +93,13 @@ fn exaggerations(body: Traits, original: Traits) -> List<Text> {
     .map(trait => describe(trait, original.level(trait), body.level(trait)))
 }
 
-// A trait only counts while it's on its way back, and not for ever afterward.
+// A trait counts when it first gets far enough back, however slowly it came. After that it only
+// counts for a decade in which it comes noticeably nearer, and not for ever.
 fn is_receding(trait: Trait, body: Traits, original: Traits, past: [Traits]) -> Bool {
-  before = past.last() else return false
+  before = departure(trait, past.last() else return false, original)
   worst = past.map(it => departure(trait, it, original)).max() else 0
-  now = departure(trait, body, original)
+  (now, far_enough) = (departure(trait, body, original), worst - receding_from)
   worst >= exaggerated_from
-    and now <= worst - receding_from
-    and now <= departure(trait, before, original) - trait.spread
+    and now <= far_enough
+    and (before > far_enough or now <= before - trait.spread)
 }

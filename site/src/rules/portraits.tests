@@ -21,7 +21,9 @@ test "a trait recedes while it comes back from an exaggeration" {
   expect not is_receding(:muzzle, nose(480), ordinary(), [nose(100), nose(480)])
   expect not is_receding(:muzzle, nose(480), ordinary(), [nose(480), nose(240)])
   expect is_receding(:muzzle, nose(380), ordinary(), [nose(230), nose(346)])
-  expect not is_receding(:muzzle, nose(380), ordinary(), [nose(230), nose(347)])
+  expect is_receding(:muzzle, nose(380), ordinary(), [nose(230), nose(379)])
+  expect is_receding(:muzzle, nose(414), ordinary(), [nose(230), nose(380)])
+  expect not is_receding(:muzzle, nose(413), ordinary(), [nose(230), nose(380)])
 }
 
 test "a flat face is recorded as it comes, and its cure as it goes" {
@@ -49,7 +51,9 @@ test "each plaque compares its sitter's body with the foundation stock's" (seed:
       expect hung.exaggerations.has("{trait.less} {trait.label}") == (moved <= -250)
       now = moved.abs()
       expect hung.receding.has(trait)
-        == (worst >= 250 and worst - now >= 150 and previous - now >= trait.spread)
+        == (worst >= 250
+          and worst - now >= 150
+          and (worst - previous < 150 or previous - now >= trait.spread))
       (worst, previous) = (max(worst, now), now)
     }
   }
