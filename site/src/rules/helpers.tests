@@ -33,5 +33,6 @@ pub fn forged_clubs() -> List<Club> {
     club_of(classic, [none, :strike(:merry_tail), none]),
     club_of(classic, [none, none, none, none, none, none]),
     Club { ..club_of(classic, [none]), breed: " " },
+    Club { ..club_of(classic, [none]), breed: "\u{a0}\u{200b}" },
   ]
 }
