@@ -33,6 +33,7 @@ pub fn Club.studbook(self) -> Studbook? {
 spec fn Club.could_be_played(self) -> Bool {
   1 <= @rides.size <= 5
     and @breed == @breed.trim()
+    and not @breed.is_blank()
     and @rides[0].amendment is none
     and not @standard.clauses.any(phrase => phrase is :easy_breath | :sound_gait | :no_excess)
     and standard_after(@standard, @rides) is not none
@@ -63,9 +64,11 @@ spec fn is_record_of(book: Studbook, founding: Standard, rides: [Ride]) -> Bool 
     }
 }
 
-// The lobby trims the name and offers only some phrases, and signing there starts the first ride.
+// The lobby trims the name, fills in a blank one and offers only some phrases, and signing there
+// starts the first ride.
 fn Club.began_in_the_lobby(self) -> Bool {
   @breed == @breed.trim()
+    and not @breed.is_blank()
     and @standard.clauses.all(phrase => founding_topics.has(phrase.topic))
     and @rides.first() == Ride { amendment: none }
 }
