@@ -154,3 +154,16 @@ test "after a century of amendments, each earlier floor reads as it did at the t
     expect then.size > 24 * 6 and read_floor(tab) == then
   }
 }
+
+fn is_focus_above_footer(tab: BrowserTab) -> Bool {
+  focused = tab.bounding_box(css(":focus"))
+  focused.y >= 0.0 and focused.y + focused.height <= tab.bounding_box(css(".committee footer")).y
+}
+
+test "in a short window, a phrase that's reached by Tab isn't hidden by the committee's footer" {
+  tab = open_club(club_of(classic, [none]))
+  tab.resize(1280, 600)
+  tab.click("Amend a clause")
+  tab.press_in("an air of being ready to spring", "tab")
+  expect tab.is_focused("a luxurious coat") and is_focus_above_footer(tab)
+}
