@@ -167,3 +167,19 @@ test "in a short window, a phrase that's reached by Tab isn't hidden by the comm
   tab.press_in("an air of being ready to spring", "tab")
   expect tab.is_focused("a luxurious coat") and is_focus_above_footer(tab)
 }
+
+test "every phrase can be seen as Tab reaches it, in any window, below the longest motion" {
+  set_time_limit(120s)
+  (width, height) = each((1280, 600), (1024, 500), (640, 360), (360, 640), (320, 480))
+  tab = open_club(club_of([:ready_to_spring], [none]))
+  tab.resize(width, height)
+  tab.click("Amend a clause")
+  tab.click("ears that frame the face")
+  tab.focus("a new clause")
+  for _ in 1..Phrase.all.size {
+    tab.press("tab")
+    expect is_focus_above_footer(tab)
+  }
+
+  expect tab.is_focused("a rich color")
+}
