@@ -26,6 +26,8 @@ dialog.committee {
   width: min(860px, 100vw - 20px);
   max-width: none;
   padding-bottom: 0;
+  /* A phrase that gets the focus is scrolled clear of the footer, at its tallest. */
+  scroll-padding-bottom: 9.5rem;
   color: var(--ink);
   background: var(--cream);
 

@@ -31,6 +31,6 @@
   [role="tab"] { height: 36px; margin: 0; padding: 0 2px; font: 600 1.1rem var(--serif); color: #cfd2bd; background: none; }
   [role="tab"]:hover { color: var(--paper); }
   [role="tab"][aria-selected="true"] { border-color: var(--brass); color: var(--brass); box-shadow: inset 0 -2px var(--brass); }
-  [role="tab"]:focus-visible { outline: 2px solid var(--paper); }
+  :is([role="tab"], [role="tabpanel"]):focus-visible { outline: 2px solid var(--paper); }
   [role="tabpanel"] { margin: 0; padding: 0; }
 }
