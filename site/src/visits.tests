@@ -26,3 +26,9 @@ pub fn ride_to(tab: BrowserTab, year: Int) {
 pub fn current_year(tab: BrowserTab) -> Text {
   tab.texts(css(".floor-buttons [aria-current=true]")).join(" ")
 }
+
+// How many millimeters wide the likeness inside an element is.
+pub fn room_of(tab: BrowserTab, selector: Str) -> F64 {
+  frame = tab.attribute(css("{selector} .likeness"), "viewBox") else panic("no frame")
+  frame.words().list()[2].to_float() else panic("no width")
+}

@@ -64,6 +64,20 @@ test "a motion that's unfinished or abandoned changes nothing" {
   expect tab.count(css(".committee, .rider")) == 0
 }
 
+test "the committee marks just the clause and the words that are chosen" {
+  tab = open_club(club_of(classic, [none]))
+  tab.click("Amend a clause")
+  for (clause, words) in [
+    ("Amend a level back", "nothing: strike it out"),
+    ("a new clause", "a merry tail"),
+  ] {
+    tab.click(clause)
+    tab.click(words)
+    expect tab.texts(css(".committee [aria-pressed=true]"))
+      == [clause.strip_prefix("Amend ") else clause, words]
+  }
+}
+
 test "the committee offers nothing that would break the standard" {
   lone = open_club(club_of([:level_back], [none]))
   lone.click("Amend a clause")

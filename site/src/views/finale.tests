@@ -3,7 +3,7 @@ import ../rules/health { proportion }
 import ../rules/helpers { book_of, century_of, classic, club_of }
 import ../rules/names { name_of }
 import ../rules/standard { Amendment }
-import ../visits { open_club }
+import ../visits { open_club, room_of }
 
 with test_tabs
 
@@ -31,6 +31,17 @@ test "the century ends with a verdict, and the dog that an amendment prevented" 
   )
   tab.click("2005")
   expect tab.count(css(".finale")) == 0
+}
+
+test "the last three dogs are painted to one scale, which the largest fits" {
+  tab = open_club(club_of(classic, repented))
+  book = book_of(classic, repented)
+  shows = [book.at(0), book.at(5), century_of(classic).at(5)]
+  largest = shows.map(show => room_for(show.champion())).max() else panic("no dogs")
+  tab.click("Portrait gallery")
+  for i in 1..=3 {
+    expect room_of(tab, ".exhibits > :nth-child({i})").is_near(largest, 0.1)
+  }
 }
 
 test "a founder who never amended has nothing to compare with" {

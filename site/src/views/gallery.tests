@@ -2,7 +2,7 @@ import test_tabs { css }
 import ../rules/anatomy { measure }
 import ../rules/helpers { book_of, classic, club_of }
 import ../rules/phrases { Phrase }
-import ../visits { open_club }
+import ../visits { open_club, room_of }
 
 with test_tabs
 
@@ -25,8 +25,7 @@ test "all the portraits are painted to one scale, which the largest dog fits" {
   largest = sitters.map(room_for).max() else panic("no portraits")
   tab.click("Portrait gallery")
   for i in 1..=5 {
-    frame = tab.attribute(css(".gallery > ol > li:nth-child({i}) .likeness"), "viewBox") else ""
-    expect (frame.words().list()[2].to_float() else 0.0).is_near(largest, 0.1)
+    expect room_of(tab, ".gallery > ol > li:nth-child({i})").is_near(largest, 0.1)
   }
 }
 

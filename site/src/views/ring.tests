@@ -3,7 +3,7 @@ import ../art/skeleton { Skeleton }
 import ../art/torso { trunk }
 import ../rules/helpers { book_of, classic, club_of }
 import ../rules/phrases { Phrase }
-import ../visits { open_club }
+import ../visits { open_club, room_of }
 
 with test_tabs
 
@@ -49,4 +49,23 @@ test "the dog that's drawn in the ring is the one that was chosen" {
   tab.click(css(".lineup li:nth-child(7) button"))
   dog = book_of(classic, [none]).at(1).ranking()[6]
   expect tab.attribute(css(".stage clipPath path"), "d") == trunk(Skeleton(dog.body))
+}
+
+test "just the dog, the course and the finding that are on show are marked as pressed" {
+  tab = open_club(club_of(classic, [none, none]))
+  pressed = css(".ring [aria-pressed=true] :is(.name, strong), .segmented [aria-pressed=true]")
+  name = name_of(book_of(classic, [none, none]).at(2).ranking()[1].id)
+  tab.click(css(".lineup li:nth-child(2) button"))
+  tab.click("Play fetch")
+  expect tab.texts(pressed) == [name, "Play fetch"]
+  tab.click(css(".report li:nth-child(2) button"))
+  expect tab.texts(pressed) == [name, "Stand", tab.texts(css(".report strong"))[1]]
+}
+
+test "the lineup is drawn to one scale, which the largest dog fits" {
+  tab = open_club(club_of([:imposing], [none]))
+  largest = book_of([:imposing], [none]).at(1).dogs.map(room_for).max() else panic("no dogs")
+  for i in 1..=24 {
+    expect room_of(tab, ".lineup li:nth-child({i})").is_near(largest, 0.1)
+  }
 }
