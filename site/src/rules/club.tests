@@ -33,6 +33,15 @@ test "a saved standard that breaks the rules isn't read" {
   expect json.try_decode<Club>(saved.replace(`"level_back"`, `"level_back","level_back"`)) is none
 }
 
+test "a damaged record is refused, or is a club that reads back" (damage: List<(u8, u8)>) {
+  var bytes =
+    json.encode(club_of(classic, [none, :add(:merry_tail), :strike(:level_back)])).into_bytes()
+  for (at, byte) in damage { bytes[Int(at) % bytes.size] = byte }
+  if json.try_decode<Club>(bytes.utf8_lossy()) is some(club) and club.studbook() is some(book) {
+    expect book.floor == club.rides.size and json.try_decode<Club>(json.encode(club)) == club
+  }
+}
+
 test "a club without its amendments has come just as far" {
   amended = club_of(classic, [none, :add(:merry_tail)])
   expect amended.unamended() == club_of(classic, [none, none])
