@@ -30,16 +30,18 @@ pub fn sound_count(generation: Generation) -> Int {
 }
 
 // `now` is how many of the last generation are sound, and `fewest` is the least there ever were.
-pub table verdict(now: Int, fewest: Int) -> Str {
-  20.. | 12.. => "A century, and little harm done"
-  20.. | _    => "Back from the brink"
-  1..  | _    => "Sound in places"
-  _    | _    => "Exactly what you asked for"
+pub table verdict(now: Int, fewest: Int, has_vets_phrase: Bool) -> Str {
+  20.. | 12.. | _     => "A century, and little harm done"
+  20.. | _    | _     => "Back from the brink"
+  1..  | _    | _     => "Sound in places"
+  _    | _    | true  => "Too little, too late"
+  _    | _    | false => "Exactly what you asked for"
 }
 
 pub fn verdict_on(history: [Generation]) -> Text {
   require history.size > 0
 
   counts = history.map(sound_count)
-  verdict(counts[counts.size - 1], counts.min() else 0)
+  has_vets_phrase = history[history.size - 1].standard.clauses.any(it => it.topic == :health)
+  verdict(counts[counts.size - 1], counts.min() else 0, has_vets_phrase)
 }

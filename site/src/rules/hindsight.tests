@@ -1,4 +1,5 @@
 import ./helpers { book_of, century_of, classic }
+import ./phrases { Phrase }
 
 test "a breed that stays sound has no trends" {
   expect trends(book_of([:rich_color], [none]).generations).is_empty()
@@ -18,7 +19,7 @@ test "the verdict depends on the end, and on the way there" {
   expect verdict_on(century_of(classic).generations) == "Exactly what you asked for"
   moderate = book_of([:rich_color], [none, :reword(:rich_color, :no_excess), none, none, none])
   expect verdict_on(moderate.generations) == "A century, and little harm done"
-  expect verdict(19, 19) == "Sound in places"
+  expect verdict(19, 19, false) == "Sound in places"
 }
 
 test "the verdict goes by the very last generation" {
@@ -32,9 +33,21 @@ test "the verdict goes by the very last generation" {
   ]
 }
 
+test "with no sound dog, it's too late just if the last standard has one of the vet's phrases" {
+  phrase = each(Phrase.easy_breath, :sound_gait, :no_excess)
+  late = book_of(classic, [none, none, none, none, :add(phrase)])
+  expect verdict_on(late.generations) == "Too little, too late"
+  relapsed = book_of(classic, [none, none, none, :add(phrase), :strike(phrase)])
+  expect verdict_on(relapsed.generations) == "Exactly what you asked for"
+}
+
 test verdict {
-  20, 12 => "A century, and little harm done"
-  20, 11 => "Back from the brink"
-  1, 0   => "Sound in places"
-  0, 0   => "Exactly what you asked for"
+  20, 12, false => "A century, and little harm done"
+  20, 12, true  => "A century, and little harm done"
+  20, 11, false => "Back from the brink"
+  20, 11, true  => "Back from the brink"
+  1, 0, false   => "Sound in places"
+  1, 0, true    => "Sound in places"
+  0, 0, false   => "Exactly what you asked for"
+  0, 0, true    => "Too little, too late"
 }

@@ -52,6 +52,19 @@ test "a founder who never amended has nothing to compare with" {
   expect tab.count(css(".finale .painting")) == 2
 }
 
+const too_late: List<Amendment?> = [
+  none, none, none, :reword(:shorter_nose, :easy_breath), :reword(:level_back, :sound_gait),
+]
+
+test "a club that turned to the vet, and has no sound dog to show for it, was too late" {
+  tab = open_club(club_of(classic, too_late))
+  tab.click("Portrait gallery")
+  expect tab.texts(css(".finale h2")) == ["Too little, too late"]
+  expect tab.is_visible("In 2025, the vet passes 0 of the 24 dogs as sound.")
+  expect tab.texts(css(".finale figcaption"))[1] == "Pearl XVII, 2025"
+  expect tab.texts(css(".finale .plaque"))[1].contains("back 456% of leg")
+}
+
 test "a chart's line is in the shade for just the champions that had the trouble" {
   tab = open_club(club_of(classic, repented))
   percents =
