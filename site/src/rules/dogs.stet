@@ -6,13 +6,21 @@ import ./traits { Level, Trait, Traits, express, top_level }
 
 pub const dogs_per_generation = 24
 
+// This one is born in 2025.
+pub const last_generation = 50
+
 // A dog's number within its generation, in order of birth.
 pub type Entry = Int where 0 <= it < dogs_per_generation
 
-pub data DogId { generation: Size, entry: Entry }
+// Whose book a dog is entered in. The foundation stock is in the club's.
+pub type Home = club | farm
+
+pub data DogId { generation: Size, entry: Entry, home: Home = :club }
 pub data Parents { sire: DogId, dam: DogId }
 
 pub fn DogId.is_male(self) -> Bool { @entry % 2 == 0 }
+
+pub fn DogId.is_farm_dog(self) -> Bool { @home == :farm }
 
 // Only the foundation stock has no parents on record.
 pub type Dog {
@@ -29,7 +37,7 @@ pub type Dog {
     every ailment: Ailment { not suffers_from(@body, ailment) }
   }
 
-// A farm dog, such as the club began with. These vary twice as much as a litter does.
+// One of the foundation stock. These vary twice as much as a litter does.
 pub fn founder(entry: Entry, edit rng: Rng) -> Dog {
   claim result.id == DogId { generation: 0, entry } and result.parents is none
 

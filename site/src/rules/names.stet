@@ -1,5 +1,6 @@
 // The club has a short list of names, and uses them over and over, as royal families do.
 import ./dogs { DogId, dogs_per_generation }
+import ./farm { dogs_per_farm_generation }
 
 const male_names: List<Text> = [
   "Biscuit", "Monty", "Rufus", "Barnaby", "Percy", "Wellington", "Humphrey", "Otto", "Crumpet",
@@ -15,10 +16,30 @@ const female_names: List<Text> = [
   "Sorrel", "Bunty", "Violet", "Ada", "Truffle", "Iris", "Prudence", "Connie", "Muffin",
 ]
 
-// No two dogs in a stud book have the same name.
+// The farm has a shorter list of its own.
+const farm_male_names: List<Text> = [
+  "Shep", "Moss", "Tweed", "Cap", "Glen", "Jock", "Sweep", "Bob", "Mirk", "Hemp", "Tam", "Flint",
+  "Laddie",
+]
+
+const farm_female_names: List<Text> = [
+  "Fly", "Jess", "Meg", "Floss", "Gyp", "Bess", "Tib", "Wren", "Fern", "Kit", "Lark", "Sal",
+  "Midge",
+]
+
+// No two dogs have the same name, in the club or on the farm.
 pub fn name_of(id: DogId) -> Text {
+  if id.is_farm_dog() {
+    names = if id.is_male() { farm_male_names } else { farm_female_names }
+    return next_name(names, ((id.generation - 1) * dogs_per_farm_generation + id.entry) / 2)
+  }
+
   names = if id.is_male() { male_names } else { female_names }
-  earlier = (id.generation * dogs_per_generation + id.entry) / 2
+  next_name(names, (id.generation * dogs_per_generation + id.entry) / 2)
+}
+
+// `earlier` is how many dogs have been named from this list already.
+fn next_name(names: [Text], earlier: Int) -> Text {
   (name, reign) = (names[earlier % names.size], earlier / names.size + 1)
   if reign == 1 { name } else { "{name} {roman(reign)}" }
 }
@@ -41,7 +62,12 @@ pub fn ordinal(number: Int) -> Text {
 
 test "every dog of a century has a name of its own" {
   names = List.filled_by(51 * 24, i => name_of(DogId { generation: i / 24, entry: i % 24 }))
-  expect Set.of(names).size == 1224
+  farm_names = List.filled_by(50 * 8, i => {
+    name_of(DogId { generation: 1 + i / 8, entry: i % 8, home: :farm })
+  })
+
+  expect Set.of(names + farm_names).size == 1224 + 400
+  expect farm_names[0] == "Shep" and farm_names[1] == "Fly" and farm_names[26] == "Shep II"
   expect names[0] == "Biscuit" and names[1] == "Mabel" and names[74] == "Biscuit II"
   expect names[13 * 74 + 1] == "Mabel XIV"
 }

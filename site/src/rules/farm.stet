@@ -1,0 +1,85 @@
+// The foundation stock's other descendants, whom nobody has judged or improved.
+import random { Rng }
+import ./dogs { Dog, DogId, Entry, is_puppy_of, last_generation, puppy }
+import ./studbook { foundation_stock }
+import ./traits { Trait }
+
+pub const dogs_per_farm_generation = 8
+
+// The farmer breeds from only this many of each sex.
+const stud_count = 2
+
+// The first generation is the foundation stock, which is in the club's book too.
+pub type Farm { pub readonly generations: List<List<Dog>> }
+  claim @generations.size == last_generation + 1
+  claim every number, dogs in @generations { is_generation(dogs, number) }
+  // Every farm dog is the puppy of a male and a female that the farmer kept from the generation
+  // before.
+  claim every number in 1..@generations.size {
+    every dog in @generations[number] { is_bred_from_plainest(dog, @generations[number - 1]) }
+  }
+
+// A farm is made from the seed and nothing else, so no decision of the player's can reach it.
+pub fn Farm.new(seed: u32) -> Farm {
+  claim result.generations[0] == foundation_stock(seed)
+
+  // The club draws from stream 0.
+  var rng = random.stream(seed, 1)
+  var generations: List<List<Dog>> = [foundation_stock(seed)]
+  for number in 1..=last_generation {
+    generations.push(bred(generations[number - 1], number, edit rng))
+  }
+
+  Farm { generations }
+}
+
+// The males that were born on the farm in one generation.
+pub fn Farm.males(self, number: Size) -> List<Dog> {
+  require 1 <= number <= last_generation
+
+  @generations[number].filter(dog => dog.id.is_male())
+}
+
+// One of those males has this entry.
+pub fn is_farm_male(entry: Entry) -> Bool { entry < dogs_per_farm_generation and entry % 2 == 0 }
+
+fn bred(earlier: [Dog], number: Size, edit rng: Rng) -> List<Dog> {
+  sires = plainest_first(earlier.filter(dog => dog.id.is_male()))
+  dams = plainest_first(earlier.filter(dog => not dog.id.is_male()))
+  var dogs = List<Dog>()
+  for entry in 0..dogs_per_farm_generation {
+    sire = sires[rng.below(stud_count)]
+    dam = dams[rng.below(stud_count)]
+    dogs.push(puppy(DogId { generation: number, entry, home: :farm }, sire, dam, edit rng))
+  }
+
+  dogs
+}
+
+fn plainest_first(dogs: [Dog]) -> List<Dog> {
+  dogs.sorted_by(dog => (Trait.all.sum(trait => dog.body.excess(trait)), dog.id.entry))
+}
+
+spec fn is_generation(dogs: [Dog], number: Int) -> Bool {
+  dogs.size == (if number == 0 { 24 } else { 8 }) and every entry, dog in dogs {
+    dog.id.generation == number and dog.id.entry == entry and dog.id.is_farm_dog() == (number > 0)
+  }
+}
+
+spec fn is_bred_from_plainest(dog: Dog, earlier: [Dog]) -> Bool {
+  parents = dog.parents else return false
+  parents.sire.is_male()
+    and not parents.dam.is_male()
+    and is_kept(parents.sire, earlier)
+    and is_kept(parents.dam, earlier)
+    and is_puppy_of(dog, earlier[parents.sire.entry], earlier[parents.dam.entry])
+}
+
+// This dog is one of the two of its sex that are nearest an ordinary farm dog.
+spec fn is_kept(id: DogId, dogs: [Dog]) -> Bool {
+  rivals = dogs.filter(dog => dog.id.is_male() == id.is_male()).sorted_by(dog => {
+    (Trait.all.sum(trait => (dog.body.level(trait) - trait.ordinary).abs()), dog.id.entry)
+  })
+
+  id.entry < dogs.size and any i in 0..2 { i < rivals.size and rivals[i].id == id }
+}
