@@ -1,5 +1,6 @@
 // All that the player has decided. This is what's saved, since the stud book follows from it.
 import json { Json }
+import ./dogs { Entry }
 import ./phrases { Topic }
 import ./standard { Amendment, Standard }
 import ./studbook { Studbook, follows, in_force_after, top_floor }
@@ -11,8 +12,9 @@ pub const founding_topics: List<Topic> = [:head, :body, :legs, :finish]
 
 pub type BreedName = Text where 1 <= it.char_count() <= max_name_length
 
-// One trip between floors, and the amendment that was made before it.
-pub data Ride { amendment: Amendment? = none }
+// One trip between floors, and what was decided before it. `outcross` is the entry of the chosen
+// farm dog, among those born on the farm that year.
+pub data Ride { amendment: Amendment? = none, outcross: Entry? = none }
 pub Ride is Json
 
 pub data Club { breed: BreedName, seed: u32, standard: Standard, rides: List<Ride> = [] }
@@ -24,7 +26,7 @@ pub fn Club.studbook(self) -> Studbook? {
   claim never panics except ["deep recursion"]
   claim terminates
   claim (result is not none) == @could_be_played()
-  claim if result is some(book) { is_record_of(book, @standard, @rides) }
+  claim if result is some(book) { is_record_of(book, @standard, @rides) and book.seed == @seed }
 
   if not @began_in_the_lobby() or @rides.size > top_floor { return none }
   replay(@seed, @standard, @rides)
@@ -37,6 +39,18 @@ spec fn Club.could_be_played(self) -> Bool {
     and @rides[0].amendment is none
     and not @standard.clauses.any(phrase => phrase is :easy_breath | :sound_gait | :no_excess)
     and standard_after(@standard, @rides) is not none
+    and has_lawful_outcross(@rides)
+}
+
+// There's at most one, it isn't in 1925, and its sire is one of the farm's four males.
+spec fn has_lawful_outcross(rides: [Ride]) -> Bool {
+  every stop, ride in rides {
+    if ride.outcross is some(entry) {
+      stop > 0
+        and entry is 0 | 2 | 4 | 6
+        and every earlier in 0..stop { rides[earlier].outcross is none }
+    }
+  }
 }
 
 // This is none if any amendment doesn't fit the standard that it was made to.
@@ -49,10 +63,19 @@ spec fn standard_after(founding: Standard, rides: [Ride]) -> Standard? {
 }
 
 // The first show goes by the founding standard. Each ride's ten shows go by the standard of the
-// stop that it left, with that ride's amendment and no other change.
+// stop that it left, with that ride's amendment and no other change. The book has just the outcross
+// that was chosen.
 spec fn is_record_of(book: Studbook, founding: Standard, rides: [Ride]) -> Bool {
   book.floor == rides.size
     and book.generations[0].standard == founding
+    and (every stop, ride in rides {
+      ride.outcross
+        == if book.outcross is some(made) and made.floor == stop {
+          some(made.sire.id.entry)
+        } else {
+          none
+        }
+    })
     and every stop, ride in rides {
       every number in 10 * stop + 1..=10 * stop + 10 {
         follows(
@@ -70,14 +93,17 @@ fn Club.began_in_the_lobby(self) -> Bool {
   @breed == @breed.trim()
     and not @breed.is_blank()
     and @standard.clauses.all(phrase => founding_topics.has(phrase.topic))
-    and @rides.first() == Ride { amendment: none }
+    and @rides.first() == Ride {}
 }
 
-pub fn Club.after_ride(self, amendment: Amendment?) -> Club {
-  // Below the roof, a ride is only refused for an amendment that doesn't fit.
+pub fn Club.after_ride(self, amendment: Amendment?, outcross: Entry? = none) -> Club {
+  // Below the roof, a ride is only refused for an amendment that doesn't fit, or a farm dog who
+  // isn't on offer.
   claim if @studbook() is some(before) {
     (result.studbook() is not none)
-      == (before.floor < 5 and in_force_after(before.standard(), amendment) is not none)
+      == (before.floor < 5
+        and in_force_after(before.standard(), amendment) is not none
+        and (if outcross is some(entry) { before.offers(entry) }))
   }
 
   // The page works the stud book out afresh after each ride, and still nothing earlier changes.
@@ -87,24 +113,29 @@ pub fn Club.after_ride(self, amendment: Amendment?) -> Club {
       and follows(before.standard(), amendment, after.standard())
   }
 
-  Club { ..self, rides: @rides + [Ride { amendment }] }
+  Club { ..self, rides: @rides + [Ride { amendment, outcross }] }
 }
 
 // The same club, had its founder never changed a word.
-pub fn Club.unamended(self) -> Club { Club { ..self, rides: @rides.map(_ => Ride {}) } }
+pub fn Club.unamended(self) -> Club {
+  Club { ..self, rides: @rides.map(ride => Ride { ..ride, amendment: none }) }
+}
 
 fn replay(seed: u32, standard: Standard, rides: [Ride]) -> Studbook? {
-  claim (result is not none) == (rides.size <= 5 and standard_after(standard, rides) is not none)
+  claim (result is not none)
+    == (rides.size <= 5
+      and standard_after(standard, rides) is not none
+      and has_lawful_outcross(rides))
   claim if result is some(book) { book.standard() == standard_after(standard, rides) }
-  claim if result is some(book) { is_record_of(book, standard, rides) }
+  claim if result is some(book) { is_record_of(book, standard, rides) and book.seed == seed }
   decreases rides.size
 
   last = rides.last() else return Studbook(seed, standard)
   var book = try replay(seed, standard, rides[..rides.size - 1])
-  if book.ride(last.amendment) { book } else { none }
+  if book.ride(last.amendment, outcross: last.outcross) { book } else { none }
 }
 
-// No amendment can alter an earlier generation, whoever wrote the record.
+// No amendment or outcross can alter an earlier generation, whoever wrote the record.
 pub proof fn history_stands(seed: u32, standard: Standard, rides: [Ride]) {
   require rides.size > 0
   claim if replay(seed, standard, rides) is some(after) {

@@ -1,9 +1,10 @@
-import ./helpers { century_of, classic, club_of, forged_clubs }
+import ./helpers { century_of, classic, club_of, forged_clubs, outcrossed }
 import ./phrases { Phrase }
 import ./traits { Trait }
 
 test "a club reads back from its saved form, with the same dogs" {
-  club = club_of(classic, [none, :reword(:shorter_nose, :easy_breath)])
+  amended = club_of(classic, [none, :reword(:shorter_nose, :easy_breath)])
+  club = each(amended, outcrossed(amended, 1945, sire: 4))
   again = json.decode<Club>(json.encode(club))
   expect again == club and again.studbook()?.generations == club.studbook()?.generations
 }
@@ -45,6 +46,7 @@ test "a damaged record is refused, or is a club that reads back" (damage: List<(
 test "a club without its amendments has come just as far" {
   amended = club_of(classic, [none, :add(:merry_tail)])
   expect amended.unamended() == club_of(classic, [none, none])
+  expect outcrossed(amended, 1945).unamended() == outcrossed(club_of(classic, [none, none]), 1945)
 }
 
 expect BreedName.of("é".repeat(30)) is not none and BreedName.of("é".repeat(31)) is none

@@ -28,6 +28,9 @@ pub type Dog {
   pub readonly parents: Parents?,
   pub readonly genes: Traits,
   pub readonly body: Traits,
+  // How many of its pedigree's lines back to 1925 run through the farm. That's its farm blood, as a
+  // count that never has to be rounded.
+  pub readonly farm_lines: Int,
 }
   // The judges and the vet look at the body, so it has to be the one that these genes build.
   claim @body == express(@genes)
@@ -36,6 +39,17 @@ pub type Dog {
   claim if @id.generation == 0 {
     every ailment: Ailment { not suffers_from(@body, ailment) }
   }
+  claim @id.generation <= last_generation and 0 <= @farm_lines <= lines_behind(@id.generation)
+  // A foundation dog has no farm blood, and a farm dog has nothing else.
+  claim if @id.generation == 0 { @farm_lines == 0 }
+  claim if @id.is_farm_dog() { @farm_lines == lines_behind(@id.generation) }
+
+// A pedigree doubles with each generation, so this many lines lead from a dog back to 1925.
+pub fn lines_behind(generation: Size) -> Int {
+  require generation <= last_generation
+
+  1 << generation
+}
 
 // One of the foundation stock. These vary twice as much as a litter does.
 pub fn founder(entry: Entry, edit rng: Rng) -> Dog {
@@ -43,23 +57,46 @@ pub fn founder(entry: Entry, edit rng: Rng) -> Dog {
 
   genes = Traits.from(trait => varied(trait.ordinary, 2 * trait.spread, edit rng))
   proof farm_genes_are_sound(genes)
-  Dog { id: DogId { generation: 0, entry }, parents: none, genes, body: express(genes) }
+  Dog {
+    id: DogId { generation: 0, entry },
+    parents: none,
+    genes,
+    body: express(genes),
+    farm_lines: 0,
+  }
 }
 
 pub fn puppy(id: DogId, sire: Dog, dam: Dog, edit rng: Rng) -> Dog {
-  require id.generation > 0
+  require id.generation <= last_generation
+  require id.generation == sire.id.generation + 1 and id.generation == dam.id.generation + 1
   claim result.id == id and is_puppy_of(result, sire, dam)
 
   genes = Traits.from(trait => varied(average_gene(sire, dam, trait), trait.spread, edit rng))
-  Dog { id, parents: Parents { sire: sire.id, dam: dam.id }, genes, body: express(genes) }
+  farm_lines = if id.is_farm_dog() {
+    lines_behind(id.generation)
+  } else {
+    sire.farm_lines + dam.farm_lines
+  }
+
+  Dog {
+    id,
+    parents: Parents { sire: sire.id, dam: dam.id },
+    genes,
+    body: express(genes),
+    farm_lines,
+  }
 }
 
-// The record names these two as the parents, and the genes bear it out.
+// The record names these two as the parents, and the genes bear it out. A puppy has the lines of
+// both, which is twice as many as either, so a club puppy's share of farm blood is exactly their
+// average.
 pub spec fn is_puppy_of(dog: Dog, sire: Dog, dam: Dog) -> Bool {
-  dog.parents == Parents { sire: sire.id, dam: dam.id } and every trait: Trait {
-    average = (sire.genes.level(trait) + dam.genes.level(trait)) / 2
-    average - trait.spread <= dog.genes.level(trait) <= average + trait.spread
-  }
+  dog.parents == Parents { sire: sire.id, dam: dam.id }
+    and (dog.id.is_farm_dog() or dog.farm_lines == sire.farm_lines + dam.farm_lines)
+    and every trait: Trait {
+      average = (sire.genes.level(trait) + dam.genes.level(trait)) / 2
+      average - trait.spread <= dog.genes.level(trait) <= average + trait.spread
+    }
 }
 
 fn average_gene(sire: Dog, dam: Dog, trait: Trait) -> Level {

@@ -1,6 +1,6 @@
 // One generation of the breed: the show at which it's judged, and the puppies that follow.
 import random { Rng }
-import ./dogs { Dog, DogId, dogs_per_generation, founder, is_puppy_of, puppy }
+import ./dogs { Dog, DogId, dogs_per_generation, founder, is_puppy_of, last_generation, puppy }
 import ./phrases { mark }
 import ./standard { Standard }
 
@@ -9,17 +9,24 @@ pub const stud_count = 4
 
 const stud_tickets = [0, 0, 0, 0, 1, 1, 1, 2, 2, 3]
 
-// `standard` is the one that was in force at this generation's show.
+// A farm dog who's brought in sires this many puppies, which are the earliest born.
+const crossbred_count = 12
+
+// `standard` is the one that was in force at this generation's show. `farm_sire` isn't one of its
+// dogs, but the farm dog who sired half of them, if they came of an outcross.
 pub type Generation {
   pub readonly number: Size,
   pub readonly standard: Standard,
   pub readonly dogs: List<Dog>,
+  pub readonly farm_sire: Dog? = none,
 }
   claim @dogs.size == dogs_per_generation
   claim every entry, dog in @dogs { dog.id.generation == @number and dog.id.entry == entry }
+  // No farm dog is ever shown.
+  claim every dog in @dogs { not dog.id.is_farm_dog() }
 
 pub fn Generation.founders(standard: Standard, edit rng: Rng) -> Generation {
-  claim result.number == 0 and result.standard == standard
+  claim result.number == 0 and result.standard == standard and result.farm_sire is none
 
   var dogs = List<Dog>()
   for entry in 0..dogs_per_generation { dogs.push(founder(entry, edit rng)) }
@@ -74,9 +81,19 @@ pub proof fn places_follow_the_marks(show: Generation, one: Dog, other: Dog) {
   claim show.place(show.champion()) == 1
 }
 
-// The next generation, which will be judged by `standard`. Its parents were chosen at this show.
-pub fn Generation.bred(self, standard: Standard, edit rng: Rng) -> Generation {
-  claim result.number == @number + 1 and result.standard == standard
+// The next generation, which will be judged by `standard`. Its parents were chosen at this show,
+// apart from any farm dog.
+pub fn Generation.bred(
+  self,
+  standard: Standard,
+  edit rng: Rng,
+  farm_sire: Dog? = none,
+) -> Generation {
+  require @number < last_generation
+  require if farm_sire is some(dog) { dog.id.is_male() and dog.id.generation == @number }
+  claim result.number == @number + 1
+    and result.standard == standard
+    and result.farm_sire == farm_sire
   claim descends_from(result, self)
   claim is_bred_from_winners(result, self)
 
@@ -88,12 +105,14 @@ pub fn Generation.bred(self, standard: Standard, edit rng: Rng) -> Generation {
   number = @number + 1
   var dogs = List<Dog>()
   for entry in 0..dogs_per_generation {
-    sire = choose_stud(sires, edit rng)
+    // The club's sire is drawn even if he isn't used, so that an outcross moves no other draw.
+    club_sire = choose_stud(sires, edit rng)
+    sire = if farm_sire is some(dog) and entry < crossbred_count { dog } else { club_sire }
     dam = choose_stud(dams, edit rng)
     dogs.push(puppy(DogId { generation: number, entry }, sire, dam, edit rng))
   }
 
-  Generation { number, standard, dogs }
+  Generation { number, standard, dogs, farm_sire }
 }
 
 // Half of each generation is male, so there are always enough of each sex to breed from.
@@ -108,9 +127,14 @@ proof fn sexes_alternate(dogs: [Dog]) {
 pub spec fn is_bred_from_winners(later: Generation, earlier: Generation) -> Bool {
   every dog in later.dogs {
     dog.parents is some(parents)
-      and earlier.is_at_stud(parents.sire)
+      and (later.farm_sire_of(dog) is not none or earlier.is_at_stud(parents.sire))
       and earlier.is_at_stud(parents.dam)
   }
+}
+
+// An outcross's farm dog sires the twelve earliest born, and no others.
+spec fn Generation.farm_sire_of(self, dog: Dog) -> Dog? {
+  if dog.id.entry < 12 { @farm_sire } else { none }
 }
 
 // This dog is among the first four of its sex in the ranking.
@@ -131,14 +155,16 @@ fn choose_stud(best_first: [Dog], edit rng: Rng) -> Dog {
   best_first[stud_tickets[rng.below(stud_tickets.size)]]
 }
 
-// Every dog of the later generation is the puppy of a male and a female of the earlier one.
+// Every dog of the later generation is the puppy of a female of the earlier one, and of a male of
+// it or the farm dog.
 pub spec fn descends_from(later: Generation, earlier: Generation) -> Bool {
-  every dog in later.dogs { has_parents_in(dog, earlier) }
+  every dog in later.dogs { has_parents_in(dog, earlier, later.farm_sire_of(dog)) }
 }
 
-spec fn has_parents_in(dog: Dog, earlier: Generation) -> Bool {
+spec fn has_parents_in(dog: Dog, earlier: Generation, farm_sire: Dog?) -> Bool {
   parents = dog.parents else return false
+  sire = farm_sire else earlier.dogs[parents.sire.entry]
   parents.sire.is_male()
     and not parents.dam.is_male()
-    and is_puppy_of(dog, earlier.dogs[parents.sire.entry], earlier.dogs[parents.dam.entry])
+    and is_puppy_of(dog, sire, earlier.dogs[parents.dam.entry])
 }

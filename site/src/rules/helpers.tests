@@ -1,8 +1,9 @@
 // Clubs for tests to use.
 import ./club { Club, Ride }
+import ./dogs { Entry }
 import ./phrases { Phrase }
 import ./standard { Amendment, Standard }
-import ./studbook { Studbook }
+import ./studbook { Studbook, first_year }
 
 // The three phrases in the brief.
 pub const classic: List<Phrase> = [:shorter_nose, :level_back, :legs_in_proportion]
@@ -16,8 +17,31 @@ pub fn club_of(clauses: [Phrase], amendments: [Amendment?], seed: u32 = 1) -> Cl
   }
 }
 
+// The entries of the four males that are born on the farm each year.
+pub const farm_males: List<Entry> = [0, 2, 4, 6]
+
+// The same club, with an outcross at a stop that it has ridden on from.
+pub fn outcrossed(club: Club, year: Int, sire: Entry = 0) -> Club {
+  var crossed = copy club
+  crossed.rides[(year - first_year) / 20].outcross = sire
+  crossed
+}
+
+pub fn book_for(club: Club) -> Studbook { club.studbook() else panic("not a club's record") }
+
 pub fn book_of(clauses: [Phrase], amendments: [Amendment?], seed: u32 = 1) -> Studbook {
-  club_of(clauses, amendments, seed: seed).studbook() else panic("not a club's record")
+  book_for(club_of(clauses, amendments, seed: seed))
+}
+
+// The classic standard's judges won't have the farm dog's puppies.
+pub fn shunned(sire: Entry = 0) -> Club {
+  outcrossed(club_of(classic, [none, none, none, none, none]), 1985, sire: sire)
+}
+
+// These judges will, since the club asks for room to breathe as it brings him in.
+pub fn welcomed(sire: Entry = 0) -> Club {
+  amendments: List<Amendment?> = [none, none, none, :reword(:luxurious_coat, :easy_breath), none]
+  outcrossed(club_of([:shorter_nose, :luxurious_coat], amendments), 1985, sire: sire)
 }
 
 pub fn century_of(clauses: [Phrase], seed: u32 = 1) -> Studbook {
@@ -34,5 +58,9 @@ pub fn forged_clubs() -> List<Club> {
     club_of(classic, [none, none, none, none, none, none]),
     Club { ..club_of(classic, [none]), breed: " " },
     Club { ..club_of(classic, [none]), breed: "\u{a0}\u{200b}" },
+    outcrossed(club_of(classic, [none]), 1925),
+    outcrossed(outcrossed(club_of(classic, [none, none, none]), 1945), 1965),
+    outcrossed(club_of(classic, [none, none]), 1945, sire: 1),
+    outcrossed(club_of(classic, [none, none]), 1945, sire: 8),
   ]
 }

@@ -17,18 +17,18 @@ pub fn pedigree(book: Studbook, id: DogId, depth: Int) -> List<List<DogId>> {
   rows
 }
 
-// How many of the foundation stock a dog descends from.
+// How many of the foundation stock a dog descends from, through the club or the farm.
 pub fn founders_behind(book: Studbook, id: DogId) -> Int {
   var ancestors: List<DogId> = [id]
   for _ in 0..id.generation {
-    ancestors = parents_of(book, ancestors).sorted_by(it => it.entry)
+    ancestors = parents_of(book, ancestors).sorted_by(it => (it.is_farm_dog(), it.entry))
     ancestors.dedup()
   }
 
   ancestors.size
 }
 
-// This is none until the next generation has been born.
+// This counts only the club's puppies, and is none until the next generation has been born.
 pub fn puppy_count(book: Studbook, id: DogId) -> Int? {
   next = try book.generations.get(id.generation + 1)
   next.dogs.count(dog => dog.parents?.sire == id or dog.parents?.dam == id)

@@ -27,7 +27,7 @@ pub fn Saved.record_ride(edit self, arriving: Club) -> Bool {
   ride = arriving.rides.last() else return false
   if arriving.studbook() is none { return false }
   if @club is some(club) and club.studbook() is not none {
-    next = club.after_ride(ride.amendment)
+    next = club.after_ride(ride.amendment, outcross: ride.outcross)
     if next != arriving { return false }
     @club = next
   } else {

@@ -4,9 +4,10 @@
 import crc
 import random
 import ./anatomy { Part, measure }
+import ./farm { Farm }
 import ./generations { Generation }
 import ./health { Ailment, examine }
-import ./helpers { book_of, classic }
+import ./helpers { book_for, book_of, classic, welcomed }
 import ./phrases { Phrase, mark }
 import ./standard { Amendment }
 import ./studbook { Studbook }
@@ -97,6 +98,16 @@ test "a club with every kind of amendment breeds the century that it always has"
     :add(:no_excess),
   ]
   expect book_checksum(book_of(classic, amendments, seed: 4000000000)) == 3643292031
+}
+
+test "the farm breeds the dogs that it always has, and so does a club that outcrosses" {
+  numbers = Farm(4000000000).generations[1..].flatten().flat_map(dog => {
+    parents = dog.parents else panic("a farm dog has no parents")
+    Trait.all.map(trait => Int(dog.genes.level(trait))) + [parents.sire.entry, parents.dam.entry]
+  })
+
+  expect checksum(numbers) == 3625915094
+  expect book_checksum(book_for(welcomed(sire: 4))) == 17900540
 }
 
 table pinned_lengths(part: Part) -> u32 {

@@ -1,6 +1,7 @@
 // The whole record of a breed, which only ever grows.
 import random { Rng }
-import ./dogs { Dog, DogId, dogs_per_generation, founder }
+import ./dogs { Dog, DogId, Entry, dogs_per_generation, founder }
+import ./farm { Farm, dogs_per_farm_generation, is_farm_male }
 import ./generations { Generation, descends_from, is_bred_from_winners }
 import ./standard { Amendment, Standard, is_amended_by }
 
@@ -16,9 +17,15 @@ pub fn year_of(generation: Int) -> Int { first_year + generation * years_per_gen
 
 pub fn year_at(floor: Int) -> Int { year_of(floor * generations_per_ride) }
 
+// The stop at which a farm dog was brought in, and the farm that his pedigree runs through.
+pub data Outcross { floor: Floor, sire: Dog, farm: Farm }
+
+// There's room for just one outcross, which is how a century allows just one.
 pub type Studbook {
+  pub readonly seed: u32,
   pub readonly generations: List<Generation>,
   pub readonly floor: Floor,
+  pub readonly outcross: Outcross? = none,
   rng: Rng,
 }
   claim @generations.size == @floor * generations_per_ride + 1
@@ -31,6 +38,22 @@ pub type Studbook {
   claim every number in 1..@generations.size {
     is_bred_from_winners(@generations[number], @generations[number - 1])
   }
+  // The farm dog is one of his year's males, on the farm that the seed alone makes.
+  claim if @outcross is some(made) {
+    1 <= made.floor < @floor
+      and made.farm == Farm(@seed)
+      and is_farm_male(made.sire.id.entry)
+      and made.sire == made.farm.generations[10 * made.floor][made.sire.id.entry]
+  }
+  // He sires puppies in the generation after his stop, and no farm dog does in any other.
+  claim every number, generation in @generations {
+    generation.farm_sire
+      == if @outcross is some(made) and number == 10 * made.floor + 1 {
+        some(made.sire)
+      } else {
+        none
+      }
+  }
   // The standard only changes just after a stop.
   claim every number in 1..@generations.size {
     (number - 1) % generations_per_ride == 0
@@ -41,10 +64,11 @@ pub type Studbook {
 
 pub fn Studbook.new(seed: u32, standard: Standard) -> Studbook {
   claim result.floor == 0 and result.generations[0].standard == standard
+  claim result.seed == seed and result.outcross is none
 
   var rng = random.new(seed)
   founders = Generation.founders(standard, edit rng)
-  Studbook { generations: [founders], floor: 0, rng }
+  Studbook { seed, generations: [founders], floor: 0, rng }
 }
 
 // The dogs that a club with this seed begins with, whatever its standard.
@@ -56,22 +80,49 @@ pub fn foundation_stock(seed: u32) -> List<Dog> {
 // The standard as it stands now.
 pub fn Studbook.standard(self) -> Standard { @generations[@generations.size - 1].standard }
 
-// Goes up one floor, and returns false if that's the roof or the amendment makes no sense. The
-// amendment is in force from the next show on, since this year's has already been judged.
-pub fn Studbook.ride(edit self, amendment: Amendment?) -> Bool {
+// A club may outcross once, at a stop from 1945 to 2005.
+pub fn Studbook.may_outcross(self) -> Bool { 0 < @floor < top_floor and @outcross is none }
+
+// The farm dog who has this entry among this year's is one that the club may choose.
+pub fn Studbook.offers(self, entry: Entry) -> Bool { @may_outcross() and is_farm_male(entry) }
+
+// Goes up one floor, and returns false if that's the roof, the amendment makes no sense or the farm
+// dog isn't on offer. The amendment is in force from the next show on, since this year's has
+// already been judged.
+pub fn Studbook.ride(edit self, amendment: Amendment?, outcross: Entry? = none) -> Bool {
   spec before = old @standard()
-  claim result == (old @floor < top_floor and in_force_after(before, amendment) is not none)
+  claim result
+    == (old @floor < top_floor
+      and in_force_after(before, amendment) is not none
+      and (if outcross is some(entry) { (old self).offers(entry) }))
   claim if result { @floor == old @floor + 1 } else { identical(self, old self) }
   claim every number in old @generations.size..@generations.size {
     follows(before, amendment, @generations[number].standard)
   }
 
   claim if result { @standard() == in_force_after(before, amendment) }
+  claim @seed == old @seed
+  claim if result and outcross is some(entry) {
+    @outcross is some(made) and made.floor == old @floor and made.sire.id.entry == entry
+  } else {
+    @outcross == old @outcross
+  }
 
   if @floor == top_floor { return false }
   standard = in_force_after(@standard(), amendment) else return false
+  var farm_sire: Dog? = none
+  if outcross is some(entry) {
+    if not @offers(entry) { return false }
+    farm = Farm(@seed)
+    sire = farm.generations[@floor * generations_per_ride][entry]
+    farm_sire = sire
+    @outcross = Outcross { floor: @floor, sire, farm }
+  }
+
   for _ in 0..generations_per_ride {
-    next = @generations[@generations.size - 1].bred(standard, edit @rng)
+    // Only the first of these generations gets the farm dog.
+    next =
+      @generations[@generations.size - 1].bred(standard, edit @rng, farm_sire: farm_sire.take())
     @generations.push(next)
   }
 
@@ -96,9 +147,20 @@ pub fn Studbook.at(self, floor: Floor) -> read Generation {
   @generations[floor * generations_per_ride]
 }
 
+// The farm's dogs come into the record with the outcross.
+fn Studbook.has(self, id: DogId) -> Bool {
+  id.generation < @generations.size
+    and (not id.is_farm_dog()
+      or (@outcross is not none and id.generation > 0 and id.entry < dogs_per_farm_generation))
+}
+
 pub fn Studbook.dog(self, id: DogId) -> read Dog {
-  require id.generation < @generations.size
+  require @has(id)
   claim result.id == id
+
+  if id.is_farm_dog() and @outcross is some(made) {
+    return made.farm.generations[id.generation][id.entry]
+  }
 
   @generations[id.generation].dogs[id.entry]
 }

@@ -1,5 +1,8 @@
 import ./health { examine }
-import ./helpers { book_of, century_of, classic }
+import ./helpers {
+  book_for, book_of, century_of, classic, club_of, farm_males, outcrossed, shunned, welcomed,
+}
+import ./names { name_of }
 import ./traits { Trait }
 
 fn average(generation: Generation, trait: Trait) -> Int {
@@ -51,4 +54,58 @@ test "the vet's clause brings the nose back" {
   )
   expect examine(book.at(2).champion().body).any(trouble => trouble.ailment == :flat_face)
   expect not examine(book.at(5).champion().body).any(trouble => trouble.ailment == :flat_face)
+}
+
+test "the farm dog sires the twelve earliest born, and changes nothing else about that litter" {
+  (floor, entry) = (each(1..=4), each(farm_males))
+  club = club_of(classic, List.filled(floor + 1, none))
+  (pure, crossed) = (book_for(club), book_for(outcrossed(club, year_at(floor), sire: entry)))
+  next = 10 * floor + 1
+  expect crossed.generations[..next] == pure.generations[..next]
+  expect crossed.generations[next].dogs[12..] == pure.generations[next].dogs[12..]
+
+  sire = DogId { generation: next - 1, entry, home: :farm }
+  expect crossed.dog(sire) == Farm(1).generations[next - 1][entry]
+  for i, dog in crossed.generations[next].dogs[..12] {
+    expect dog.parents?.sire == sire
+      and dog.parents?.dam == pure.generations[next].dogs[i].parents?.dam
+  }
+
+  puppies = crossed.generations.flat_map(show => show.dogs)
+  expect puppies.count(dog => dog.parents?.sire.is_farm_dog() == true) == 12
+}
+
+test "the classic standard's judges put the crossbred twelve last" {
+  book = book_for(shunned(sire: each(farm_males)))
+  expect name_of(book.at(3).champion().id) == "Dudley X"
+    and book.at(3).points(book.at(3).champion()) == 2871
+  show = book.generations[31]
+  crossbred = show.dogs[..12]
+  expect name_of(crossbred[0].id) == "Rufus XI" and name_of(crossbred[11].id) == "Olive XI"
+  for dog in crossbred {
+    dam = dog.parents?.dam else panic("no dam")
+    expect ["Bunty X", "Prudence X", "Muffin X", "Violet X"].has(name_of(dam))
+    expect 2 * dog.farm_lines == 1 << 31 and show.place(dog) > 12
+  }
+}
+
+test "judges who ask for room to breathe put them first, and every later dog is half farm dog" {
+  book = book_for(welcomed(sire: each(farm_males)))
+  expect book.generations[31].ranking()[..12].all(dog => dog.id.entry < 12)
+  for show in book.generations[32..] {
+    expect show.dogs.all(dog => 2 * dog.farm_lines == 1 << show.number)
+  }
+}
+
+test "there's one outcross on offer, from 1945 to 2005, and only to the farm's males" {
+  var book = Studbook(1, Standard.of(classic) else panic("not a standard"))
+  var offers = List<List<Int>>()
+  for _ in 0..=5 {
+    offers.push(List.filled_by(24, i => i).filter(i => book.offers(Entry(i))))
+    _ = book.ride(none)
+  }
+
+  expect offers == [[], [0, 2, 4, 6], [0, 2, 4, 6], [0, 2, 4, 6], [0, 2, 4, 6], []]
+  var used = book_for(outcrossed(club_of(classic, [none, none]), 1945))
+  expect not used.may_outcross() and not used.ride(none, outcross: 2) and used.floor == 2
 }
