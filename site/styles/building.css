@@ -11,6 +11,7 @@
   --rule: #dccda8;
   --trouble: #a82f28;
   --sound: #256b45;
+  --farm: #2b5c8a;
   --serif: "Iowan Old Style", "Palatino Linotype", Palatino, Georgia, "Liberation Serif", serif;
   --font-heading: var(--serif);
   --radius: 6px;

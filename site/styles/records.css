@@ -45,10 +45,12 @@
 
   .name { font: 700 0.98rem/1.2 var(--serif); }
   small { font-size: 0.72rem; line-height: 1.25; color: var(--faded); }
+  .farm-blood { font-size: 0.72rem; line-height: 1.25; }
   ol:nth-child(3) .likeness { width: 84px; }
 
   ol:nth-child(4) button { grid-template-columns: 60px 1fr; justify-items: start; column-gap: 5px; text-align: start; }
   ol:nth-child(4) .likeness { grid-row: 1 / 3; }
+  ol:nth-child(4) button:has(.farm-blood) .likeness { grid-row: 1 / 4; }
 }
 
 .results {

@@ -59,6 +59,9 @@
   .name { display: block; margin: 0 -5px; overflow: hidden; font-size: 0.72rem; text-overflow: ellipsis; white-space: nowrap; }
 }
 
+.farm-blood { font-size: 0.85rem; font-weight: 600; color: var(--farm); }
+.lineup .farm-blood { display: block; margin: 0 -5px; font-size: 0.66rem; line-height: 1.2; white-space: normal; }
+
 .place {
   position: absolute;
   top: 4px;

@@ -7,7 +7,7 @@ import ../rules/names { name_of }
 import ../rules/pedigrees { founders_behind, pedigree, puppy_count }
 import ../rules/phrases { marks_text }
 import ../rules/studbook { Studbook, year_of }
-import ./ring { standing }
+import ./ring { FarmBlood, standing }
 
 const pedigree_depth = 3
 
@@ -65,6 +65,7 @@ view Pedigree(book: Studbook, subject: DogId, on.choose: DogId) {
               <Likeness dog={book.dog(id)}/>
               <span class="name">{name_of(id)}</span>
               <small>{standing(book.generations[id.generation], book.dog(id))}</small>
+              <FarmBlood dog={book.dog(id)}/>
             </button>
           </li>
         }
@@ -110,6 +111,9 @@ view Results(book: Studbook, subject: DogId, on.choose: DogId) {
   ]
   live table = data_table.table(@rows, row => row.name, @columns, default_sort: "place")
 
+  // The subject may be a farm dog, but the results are always the club's.
+  fn entered(row: Result) -> DogId { DogId { generation: subject.generation, entry: row.entry } }
+
   clauses = book.generations[subject.generation].standard.clauses
 
   <section class="panel results" aria-labelledby="results">
@@ -120,8 +124,8 @@ view Results(book: Studbook, subject: DogId, on.choose: DogId) {
         match field {
           "name" => <button
             class="link"
-            aria-current={row.entry == subject.entry}
-            on.click={on.choose(DogId { ..subject, entry: row.entry })}
+            aria-current={entered(row) == subject}
+            on.click={on.choose(entered(row))}
           >
             {row.name}
           </button>

@@ -1,5 +1,5 @@
 import test_tabs { BrowserTab, css }
-import ../rules/helpers { book_of, classic, club_of }
+import ../rules/helpers { book_of, classic, club_of, farm_males, shunned, welcomed }
 import ../rules/names { ordinal }
 import ../rules/phrases { Phrase }
 import ../rules/standard { Amendment }
@@ -103,6 +103,45 @@ test "a pedigree counts its founders, and shades the dogs that it has twice" {
   expect not repeated.is_empty() and tab.texts(css(".pedigree .repeated .name")) == repeated
 }
 
+test "a crossbred dog's pedigree runs through the farm, back to the foundation stock" {
+  set_time_limit(120s)
+  tab = open_club(shunned(sire: each(farm_males)))
+  tab.click("Stud book")
+  tab.type("Year of the show", "1987")
+  tab.click(css(".results button", text: "Rufus XI"))
+  expect tab.texts(css("[aria-label='The dog'] .farm-blood")) == ["50% farm blood"]
+  expect tab.texts(css("[aria-label=Parents] small"))[0] == "Farm dog, born 1985"
+  expect tab.texts(css("[aria-label=Parents] .farm-blood")) == ["100% farm blood"]
+  expect tab.texts(css("[aria-label=Grandparents] small"))[..2]
+    == List.filled(2, "Farm dog, born 1983")
+  expect column(tab, 4)[12..] == List.filled(12, tab.texts(css("[aria-label=Parents] .name"))[0])
+
+  for step in 0..10 {
+    tab.click(css("[aria-label=Great-grandparents] li:nth-child({1 + step % 4}) button"))
+  }
+
+  expect tab.texts(css("[aria-label='The dog'] small")) == ["Farm dog, born 1927"]
+  expect tab.has_text(css(".lineage"), "descends from 2 of the 24 foundation dogs")
+  [sire, dam] = tab.texts(css("[aria-label=Parents] .name")) else panic("no parents")
+  expect sire is "Monty" | "Otto" and dam is "Beatrix" | "Clover"
+  expect tab.count(css("[aria-label=Parents] .farm-blood")) == 0
+}
+
+test "beside a farm dog's pedigree, the results are still the club's 24, and lead to club dogs" {
+  tab = open_club(shunned())
+  tab.click("Stud book")
+  tab.type("Year of the show", "1985")
+  names = column(tab, 2)
+  expect tab.texts(css(".results [aria-current=true]")) == ["Dudley X"]
+  tab.type("Year of the show", "1987")
+  tab.click(css(".results button", text: "Rufus XI"))
+  tab.click(css("[aria-label=Parents] li:first-child button"))
+  expect tab.is_visible("The pedigree of Laddie IX") and tab.is_visible("The show of 1985")
+  expect column(tab, 2) == names and tab.count(css(".results [aria-current=true]")) == 0
+  tab.click(css(".results button", text: "Dudley X"))
+  expect tab.is_visible("The pedigree of Dudley X")
+}
+
 test "the Puppies column is whole beside a sire with a long name" {
   tab = open_club(club_of(classic, century, seed: 3))
   tab.resize(1280, 900)
@@ -155,5 +194,17 @@ test "the longest name is whole as a dog, a sire and an ancestor, in a window of
   for width in 360..=1400 by 20 {
     tab.resize(width, 900)
     expect not is_cut_off(tab, width) and year_width(tab) == whole
+  }
+}
+
+test "nothing is cut off in a pedigree that has farm dogs, in a window of any width" {
+  set_time_limit(120s)
+  tab = open_club(welcomed())
+  tab.click("Stud book")
+  tab.type("Year of the show", "1989")
+  expect tab.has_text(css(".pedigree"), "100% farm blood")
+  for width in 360..=1400 by 40 {
+    tab.resize(width, 900)
+    expect not is_cut_off(tab, width)
   }
 }

@@ -1,5 +1,6 @@
 // A year's show: the dogs in their order, and one of them in the ring.
 import ../art/figure { Likeness, room_for }
+import ../rules/blood { blood_of }
 import ../rules/dogs { Dog, Entry }
 import ../rules/generations { Generation }
 import ../rules/health { Ailment, examine }
@@ -37,6 +38,7 @@ pub view Ring(show: Generation, dog: Dog, ghost: Dog?, on.choose: Entry) {
       <hgroup>
         <h2 id="in-the-ring" tabindex="-1">{name_of(dog.id)}</h2>
         <p class="hint">{standing(show, dog)}</p>
+        <FarmBlood dog={dog}/>
       </hgroup>
       <div class="segmented" role="group" aria-label="What to watch">
         <button aria-pressed={@course is none} on.click={@course = none}>"Stand"</button>
@@ -62,10 +64,16 @@ pub view Ring(show: Generation, dog: Dog, ghost: Dog?, on.choose: Entry) {
   </section>
 }
 
+// `show` is that of the year in which the dog was born. A farm dog wasn't at it.
 pub fn standing(show: Generation, dog: Dog) -> Text {
   year = year_of(show.number)
+  if dog.id.is_farm_dog() { return "Farm dog, born {year}" }
   if show.champion().id == dog.id { return "Champion of {year}" }
   "{ordinal(show.place(dog))} of {show.dogs.size} in {year}"
+}
+
+pub view FarmBlood(dog: Dog) {
+  if blood_of(dog) is some(blood) { <span class="farm-blood">"{blood.text()} farm blood"</span> }
 }
 
 view Lineup(show: Generation, chosen: Entry, on.choose: Entry) {
@@ -83,6 +91,7 @@ view Lineup(show: Generation, chosen: Entry, on.choose: Entry) {
           <span class="place place-{place}">{place}</span>
           <Likeness dog={dog} room={@room}/>
           <span class="name">{name_of(dog.id)}</span>
+          <FarmBlood dog={dog}/>
         </button>
       </li>
     }

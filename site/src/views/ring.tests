@@ -1,7 +1,7 @@
 import test_tabs { css }
 import ../art/skeleton { Skeleton }
 import ../art/torso { trunk }
-import ../rules/helpers { book_of, classic, club_of }
+import ../rules/helpers { book_for, book_of, classic, club_of, outcrossed, welcomed }
 import ../rules/phrases { Phrase }
 import ../visits { open_club, room_of }
 
@@ -68,4 +68,23 @@ test "the lineup is drawn to one scale, which the largest dog fits" {
   for i in 1..=24 {
     expect room_of(tab, ".lineup li:nth-child({i})").is_near(largest, 0.1)
   }
+}
+
+test "the ring gives the farm blood of any dog that has some, and of no other" {
+  tab = open_club(welcomed())
+  expect tab.texts(css(".ring hgroup .farm-blood")) == ["50% farm blood"]
+  expect tab.texts(css(".lineup .farm-blood")) == List.filled(24, "50% farm blood")
+  tab.click("1985")
+  expect tab.count(css(".farm-blood")) == 0
+}
+
+test "each dog in the ring has its own share of farm blood" {
+  club =
+    outcrossed(club_of([:merry_tail], [none, :reword(:merry_tail, :rich_color)], seed: 3), 1945)
+  tab = open_club(club)
+  shares = book_for(club).at(2).ranking().map(dog => F64(dog.farm_lines) / F64(1 << 20))
+  expected = shares.map(share => "{(100.0 * share + 0.5).floor().to_fixed(0)}% farm blood")
+  expect Set.of(expected).size > 1 and tab.texts(css(".lineup .farm-blood")) == expected
+  tab.click(css(".lineup li:last-child button"))
+  expect tab.texts(css(".ring hgroup .farm-blood")) == [expected[23]]
 }
