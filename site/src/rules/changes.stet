@@ -7,7 +7,7 @@ import ./traits { Level, Trait, Traits, links }
 // A smaller gain in marks than this may be nothing but rounding.
 const least_gain = 15
 
-pub type Reason = rewarded(List<Phrase>) | dragged(by: Trait) | unasked
+pub type Reason = rewarded(List<Phrase>) | came_in | dragged(by: Trait) | unasked
 
 pub data Change { key trait: Trait, from: Level, to: Level, reason: Reason }
 
@@ -18,8 +18,13 @@ pub fn typical(generation: Generation) -> Traits {
 }
 
 // The changes that a visitor would notice, largest first, under the standard that brought them
-// about.
-pub fn changes(before: Traits, after: Traits, standard: Standard) -> List<Change> {
+// about. With `has_new_blood`, an outcross came between the two, and some of its blood remains.
+pub fn changes(
+  before: Traits,
+  after: Traits,
+  standard: Standard,
+  has_new_blood: Bool = false,
+) -> List<Change> {
   // What "nothing to excess" asks for is never called unasked for or dragged along.
   claim every change in result {
     if standard.clauses.has(:no_excess) and change.is_toward_farm_dog() {
@@ -42,6 +47,14 @@ pub fn changes(before: Traits, after: Traits, standard: Standard) -> List<Change
     }
   }
 
+  // New farm blood gets just those changes toward a farm dog that no clause is named for.
+  claim every change in result {
+    (change.reason is :came_in)
+      == (has_new_blood
+        and change.is_toward_farm_dog()
+        and every phrase: Phrase { not change.reason.names(phrase) })
+  }
+
   // Just those traits are listed that have moved by one and a half times their spread.
   claim every trait: Trait {
     result.any(change => change.trait == trait)
@@ -58,7 +71,7 @@ pub fn changes(before: Traits, after: Traits, standard: Standard) -> List<Change
     trait,
     from: before.level(trait),
     to: after.level(trait),
-    reason: reason_for(trait, before, after, standard),
+    reason: reason_for(trait, before, after, standard, has_new_blood),
   })
 }
 
@@ -79,7 +92,13 @@ fn shift(before: Traits, after: Traits, trait: Trait) -> Int {
   after.level(trait) - before.level(trait)
 }
 
-fn reason_for(trait: Trait, before: Traits, after: Traits, standard: Standard) -> Reason {
+fn reason_for(
+  trait: Trait,
+  before: Traits,
+  after: Traits,
+  standard: Standard,
+  has_new_blood: Bool,
+) -> Reason {
   claim result.names(:no_excess)
     == (standard.clauses.has(:no_excess) and after.excess(trait) < before.excess(trait))
   claim every phrase: Phrase {
@@ -88,8 +107,14 @@ fn reason_for(trait: Trait, before: Traits, after: Traits, standard: Standard) -
         == (standard.clauses.has(phrase) and gain(phrase, trait, before, after) >= 15)
   }
 
+  claim (result is :came_in)
+    == (has_new_blood
+      and after.excess(trait) < before.excess(trait)
+      and every phrase: Phrase { not result.names(phrase) })
+
   phrases = rewarding(trait, before, after, standard)
   if not phrases.is_empty() { return :rewarded(phrases) }
+  if has_new_blood and after.excess(trait) < before.excess(trait) { return :came_in }
 
   // The leader is the rewarded trait that pulled hardest in the direction that this one went.
   var reason = Reason.unasked, hardest = 0

@@ -60,6 +60,25 @@ test "a trait that came nearer a farm dog's drags a linked one, even if it isn't
   expect moderated(before, after) == [(:eyes, :unasked)]
 }
 
+test "new farm blood is named for each unrewarded change toward a farm dog, and for no other" {
+  before =
+    ordinary().changing(:muzzle, 100).changing(:eyes, 500).changing(:coat, 400).changing(:neck, 350)
+  after = ordinary().changing(:neck, 150).changing(:skull, 260)
+  standard = Standard.of([:noble_muzzle]) else panic("not a standard")
+  reasons = changes(before, after, standard, has_new_blood: true).map(it => (it.trait, it.reason))
+
+  // The neck ends just as far from a farm dog's as it began, and the head farther.
+  expect reasons == [
+    (:muzzle, :rewarded([:noble_muzzle])),
+    (:coat, :came_in),
+    (:eyes, :came_in),
+    (:neck, :unasked),
+    (:skull, :dragged(:muzzle)),
+  ]
+  expect changes(before, after, standard)[1..3].map(it => it.reason)
+    == [:unasked, :dragged(:muzzle)]
+}
+
 // These go by the tape, so a listed change can gain them a few tenths of a mark, or only rounding.
 const measured: List<Phrase> = [:legs_in_proportion, :easy_breath, :sound_gait]
 

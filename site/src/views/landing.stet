@@ -81,7 +81,7 @@ view Stop(club: Club, book: Studbook, floor: Floor, edit room: Room) {
         <Scorecard show={@show} dog={@dog}>
           <Onward club={club} book={book} floor={floor} on.finish={enter_gallery()}/>
         </Scorecard>
-        if floor > 0 { <News earlier={book.at(floor - 1)} show={@show}/> }
+        if floor > 0 { <News book={book} floor={floor}/> }
       </div>
     </div>
     :records => <Records book={book} start={@dog.id}/>

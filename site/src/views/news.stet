@@ -1,13 +1,19 @@
 // What the twenty years since the last stop have done to the breed.
+import ../rules/blood { Legacy, has_new_blood, legacy_at }
 import ../rules/changes { Reason, changes, describe, typical }
-import ../rules/generations { Generation }
-import ../rules/studbook { year_of }
+import ../rules/studbook { Floor, Studbook, year_at, year_of }
 
-pub view News(earlier: Generation, show: Generation) {
-  live found = changes(typical(earlier), typical(show), show.standard)
+pub view News(book: Studbook, floor: Floor) {
+  live found = changes(
+    typical(book.at(floor - 1)),
+    typical(book.at(floor)),
+    book.at(floor).standard,
+    has_new_blood: has_new_blood(book, floor),
+  )
 
   <section class="panel news" aria-labelledby="news">
-    <h2 id="news">"Since {year_of(earlier.number)}"</h2>
+    <h2 id="news">"Since {year_at(floor - 1)}"</h2>
+    if legacy_at(book, floor) is some(legacy) { <p class="legacy">{headline(legacy)}</p> }
     if @found.is_empty() { <p class="hint">"The breed has hardly changed."</p> }
     <ul>
       for change in @found {
@@ -21,9 +27,17 @@ pub view News(earlier: Generation, show: Generation) {
   </section>
 }
 
+fn headline(legacy: Legacy) -> Text {
+  match legacy {
+    :remains(blood) => "Farm blood: {blood.text()} of the average dog"
+    :bred_out(generation) => "The farm blood was bred out by {year_of(generation)}"
+  }
+}
+
 fn tone(reason: Reason) -> Literal {
   match reason {
     :rewarded(_) => "rewarded"
+    :came_in => "came-in"
     :dragged(_) => "dragged"
     :unasked => "unasked"
   }
@@ -32,6 +46,7 @@ fn tone(reason: Reason) -> Literal {
 fn explanation(reason: Reason) -> Text {
   match reason {
     :rewarded(phrases) => "Rewarded by {phrases.map(phrase => "“{phrase.words}”").join(" and ")}."
+    :came_in => "Came in with the farm blood."
     :dragged(leader) => "Dragged along by the {leader.label}."
     :unasked => "Nobody asked for this."
   }

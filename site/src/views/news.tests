@@ -1,5 +1,7 @@
 import test_tabs { BrowserTab, css }
-import ../rules/helpers { book_of, classic, club_of }
+import ../rules/helpers {
+  book_for, book_of, classic, club_of, farm_males, outcrossed, shunned, welcomed,
+}
 import ../rules/standard { Amendment }
 import ../visits { open_club }
 
@@ -70,4 +72,48 @@ test "each of the classic three is named for its own work" {
     "looser skin: Dragged along by the nose.",
     "heavier build: Dragged along by the legs.",
   ]
+}
+
+fn opening(tab: BrowserTab) -> List<Text> { tab.texts(css(".news h2 + .legacy")) }
+
+fn came_in(tab: BrowserTab) -> List<Text> {
+  news(tab).filter(line => line.ends_with("Came in with the farm blood."))
+}
+
+test "blood that the judges won't have is bred out, and nothing came in with it" {
+  tab = open_club(shunned(sire: each(farm_males)))
+  for year in [2025, 2005] {
+    tab.click("{year}")
+    expect opening(tab) == ["The farm blood was bred out by 1989"] and came_in(tab) == []
+  }
+
+  tab.click("1985")
+  expect opening(tab) == [] and came_in(tab) == []
+}
+
+test "blood that takes is reported at every later stop, and gets credit only at the first" {
+  tab = open_club(welcomed(sire: each(farm_males)))
+  expect opening(tab) == ["Farm blood: 50% of the average dog"] and came_in(tab) == []
+  tab.click("2005")
+  expect opening(tab) == ["Farm blood: 50% of the average dog"]
+  expect came_in(tab).has("shorter coat: Came in with the farm blood.")
+  expect news(tab).has("longer nose: Rewarded by “room to breathe”.")
+}
+
+test "the average dog's farm blood is that of all 24" {
+  club =
+    outcrossed(club_of([:merry_tail], [none, :reword(:merry_tail, :rich_color)], seed: 3), 1945)
+  shares = book_for(club).at(2).dogs.map(dog => F64(dog.farm_lines) / F64(1 << 20))
+  expect shares.min() != shares.max()
+  expect opening(open_club(club))
+    == ["Farm blood: {(100.0 * shares.sum() / 24.0).to_fixed(0)}% of the average dog"]
+}
+
+test "blood that lingers is bred out by the first show without any, and gets no credit" {
+  club = outcrossed(club_of([:merry_tail], [none, :reword(:merry_tail, :rich_color)]), 1945)
+  carriers =
+    book_for(club).generations[13..=14].map(show => show.dogs.any(dog => dog.farm_lines > 0))
+  tab = open_club(club)
+  expect carriers == [true, false] and opening(tab) == ["The farm blood was bred out by 1953"]
+  expect came_in(tab) == []
 }
