@@ -1,10 +1,16 @@
 // What's kept in the browser, and how a tab may change it. Every tab shares the one value.
 import json { Json }
 import ./club { Club }
+import ./dogs { Entry }
 import ./standard { Amendment }
 
 // There's room for just one proposal, which is how a stop allows just one amendment.
-pub type Saved { pub readonly club: Club? = none, pub readonly proposal: Amendment? = none }
+// `outcross` is the farm dog who's been chosen for the next ride.
+pub type Saved {
+  pub readonly club: Club? = none,
+  pub readonly proposal: Amendment? = none,
+  pub readonly outcross: Entry? = none,
+}
   // No tab can alter or lose a generation that's on record, whatever it was showing, except by
   // throwing away a stud book that the player was asked about.
   claim every method except [discard] { keeps_history(old @club, @club) }
@@ -22,7 +28,7 @@ pub fn Saved.new(club: Club?) -> Saved { Saved { club } }
 // it stands, or from the lobby while there's no stud book.
 pub fn Saved.record_ride(edit self, arriving: Club) -> Bool {
   claim result == (arriving.studbook() is not none and is_next(old @club, arriving))
-  claim if result { @club == arriving and @proposal is none } else { identical(self, old self) }
+  claim if result { self == Saved { club: arriving } } else { identical(self, old self) }
 
   ride = arriving.rides.last() else return false
   if arriving.studbook() is none { return false }
@@ -35,7 +41,7 @@ pub fn Saved.record_ride(edit self, arriving: Club) -> Bool {
     @club = arriving
   }
 
-  @proposal = none
+  (@proposal, @outcross) = (none, none)
   true
 }
 
@@ -52,10 +58,10 @@ spec fn is_next(recorded: Club?, arriving: Club) -> Bool {
 // Takes in a friend's club, and returns false if the player has a stud book that it would replace.
 pub fn Saved.adopt(edit self, shared: Club) -> Bool {
   claim result == ((old @club)?.studbook() is none)
-  claim if result { @club == shared and @proposal is none } else { identical(self, old self) }
+  claim if result { self == Saved { club: shared } } else { identical(self, old self) }
 
   if @club?.studbook() is not none { return false }
-  (@club, @proposal) = (shared, none)
+  (@club, @proposal, @outcross) = (shared, none, none)
   true
 }
 
@@ -64,7 +70,7 @@ pub fn Saved.adopt(edit self, shared: Club) -> Bool {
 pub fn Saved.propose(edit self, amending: Club, amendment: Amendment?) -> Bool {
   claim result == (old @club == amending and amending.after_ride(amendment).studbook() is not none)
   claim if result {
-    @club == old @club and @proposal == amendment
+    @club == old @club and @proposal == amendment and @outcross == old @outcross
   } else {
     identical(self, old self)
   }
@@ -74,13 +80,32 @@ pub fn Saved.propose(edit self, amending: Club, amendment: Amendment?) -> Bool {
   true
 }
 
+// Sets the farm dog for the next ride, or with none, withdraws him. It returns false unless the
+// record is still the one that the player was choosing for, and could ride on with that dog.
+pub fn Saved.choose_sire(edit self, choosing: Club, sire: Entry?) -> Bool {
+  claim result
+    == (old @club == choosing and choosing.after_ride(none, outcross: sire).studbook() is not none)
+  claim if result {
+    @club == old @club and @outcross == sire and @proposal == old @proposal
+  } else {
+    identical(self, old self)
+  }
+
+  if @club != choosing or choosing.after_ride(none, outcross: sire).studbook() is none {
+    return false
+  }
+
+  @outcross = sire
+  true
+}
+
 // Throws a stud book away, and returns false unless the record is still the one that the player was
 // asked about.
 pub fn Saved.discard(edit self, asked_about: Club, other: Club?) -> Bool {
   claim result == (old @club == asked_about)
-  claim if result { @club == other and @proposal is none } else { identical(self, old self) }
+  claim if result { self == Saved { club: other } } else { identical(self, old self) }
 
   if @club != asked_about { return false }
-  (@club, @proposal) = (other, none)
+  (@club, @proposal, @outcross) = (other, none, none)
   true
 }
