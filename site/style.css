@@ -9,6 +9,7 @@
 @import "./styles/ring.css";
 @import "./styles/vet.css";
 @import "./styles/amending.css";
+@import "./styles/outcrossing.css";
 @import "./styles/news.css";
 @import "./styles/records.css";
 @import "./styles/gallery.css";

@@ -18,6 +18,7 @@ claim never uses Storage.set except [
   state.record_ride,
   state.adopt,
   state.propose,
+  state.choose_sire,
   state.discard,
   drafting.change,
 ]

@@ -3,6 +3,7 @@ import storage
 import widgets/toasts
 import ./drafting
 import ./rules/club { Club }
+import ./rules/dogs { Entry }
 import ./rules/saved { Saved }
 import ./rules/standard { Amendment }
 import ./rules/studbook { Studbook }
@@ -21,7 +22,15 @@ pub live proposal: Amendment? = if @saved.value.proposal is some(amendment)
   none
 }
 
-// These four go by the newest saved value, which this tab may not have heard of yet.
+// The farm dog who'll sire puppies on the next ride. One who isn't on offer is ignored likewise.
+pub live outcross: Entry? = if @saved.value.outcross is some(entry)
+    and @book?.offers(entry) == true {
+  entry
+} else {
+  none
+}
+
+// These five go by the newest saved value, which this tab may not have heard of yet.
 pub fn record_ride(arriving: Club) -> Bool {
   if not @saved.change(it => it.record_ride(arriving)) { return false }
 
@@ -37,6 +46,10 @@ pub fn adopt(shared: Club) -> Bool { @saved.change(it => it.adopt(shared)) }
 
 pub fn propose(amending: Club, amendment: Amendment?) -> Bool {
   @saved.change(it => it.propose(amending, amendment))
+}
+
+pub fn choose_sire(choosing: Club, sire: Entry?) -> Bool {
+  @saved.change(it => it.choose_sire(choosing, sire))
 }
 
 // Throws the stud book away, so the player has to be asked first.

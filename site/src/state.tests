@@ -11,12 +11,14 @@ table Move   | clicks: Str {
   ride       | "Ride up to 1965"
   amend      | "Amend instead; a merry tail; Carry the motion"
   withdraw   | "Withdraw"
+  outcross   | "Change the sire; Choose Shep IV"
+  send_home  | "Withdraw Laddie III"
   start_over | "New breed; Start over"
 }
 
 fn with_proposal(club: Club) -> Saved {
   var record = Saved(club)
-  expect record.propose(club, :add(:rich_color))
+  expect record.propose(club, :add(:rich_color)) and record.choose_sire(club, 4)
   record
 }
 

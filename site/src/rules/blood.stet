@@ -29,7 +29,9 @@ fn average_blood(show: Generation) -> Blood? {
   Blood { farm_lines, lines: dogs_per_generation * lines_behind(show.number) }
 }
 
-spec fn is_pure(show: Generation) -> Bool { every dog in show.dogs { dog.farm_lines == 0 } }
+spec fn is_pure(show: Generation) -> Bool {
+  every dog in show.dogs { dog.farm_lines == 0 }
+}
 
 spec fn is_average_of(blood: Blood, show: Generation) -> Bool {
   blood.farm_lines == show.dogs.sum(dog => dog.farm_lines)
@@ -64,7 +66,8 @@ pub fn legacy_at(book: Studbook, floor: Floor) -> Legacy? {
 // The outcross was made at the stop before this one, and some of its blood remains.
 pub fn has_new_blood(book: Studbook, floor: Floor) -> Bool {
   require floor <= book.floor
-  claim result == (book.outcross is some(made) and made.floor + 1 == floor and not is_pure(book.at(floor)))
+  claim result
+    == (book.outcross is some(made) and made.floor + 1 == floor and not is_pure(book.at(floor)))
 
   book.outcross?.floor == floor - 1 and legacy_at(book, floor) is some(:remains(_))
 }

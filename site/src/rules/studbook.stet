@@ -86,6 +86,11 @@ pub fn Studbook.may_outcross(self) -> Bool { 0 < @floor < top_floor and @outcros
 // The farm dog who has this entry among this year's is one that the club may choose.
 pub fn Studbook.offers(self, entry: Entry) -> Bool { @may_outcross() and is_farm_male(entry) }
 
+// The farm dog who was brought in at a stop, once the club has ridden on from it.
+pub fn Studbook.sire_from(self, floor: Int) -> DogId? {
+  if @outcross is some(made) and made.floor == floor { made.sire.id } else { none }
+}
+
 // Goes up one floor, and returns false if that's the roof, the amendment makes no sense or the farm
 // dog isn't on offer. The amendment is in force from the next show on, since this year's has
 // already been judged.

@@ -1,26 +1,45 @@
-// The one amendment that each stop allows, and the way on to the next floor.
+// The one amendment that each stop allows, the outcross, and the way on to the next floor.
 import icons { Icon }
 import widgets/dialog
 import ../elevator
 import ../rules/club { Club }
+import ../rules/dogs { DogId, Entry }
+import ../rules/names { name_of }
 import ../rules/phrases { Phrase, Topic }
 import ../rules/standard { Amendment, Standard, max_clauses }
-import ../rules/studbook { Floor, Studbook, top_floor, year_at, years_per_generation }
+import ../rules/studbook {
+  Floor, Studbook, in_force_after, top_floor, year_at, years_per_generation,
+}
 import ../state
+import ./outcrossing { Farmyard, SireRider }
 import ./phrase_book { PhraseBook }
 
 // What the player can do from a floor. Only the highest one that's been reached can be amended.
 pub view Onward(club: Club, book: Studbook, floor: Floor, on.finish) {
   var is_amending = false
+  var is_outcrossing = false
 
   fn propose(amendment: Amendment?) {
     if not state.propose(club, amendment) { state.say_overtaken("nothing was amended") }
   }
 
+  fn choose_sire(sire: Entry) {
+    if not state.choose_sire(club, sire) { state.say_overtaken("no farm dog was chosen") }
+  }
+
+  fn withdraw_sire() {
+    if not state.choose_sire(club, none) { return state.say_overtaken("nothing was withdrawn") }
+    Window.focus("outcross")
+  }
+
+  if book.outcross is some(made) and made.floor < floor {
+    <p class="hint outcross-used">"The club's one outcross was used in {year_at(made.floor)}."</p>
+  }
   if floor < book.floor {
     if club.rides[floor].amendment is some(amendment) {
       <Rider amendment={amendment} floor={floor}/>
     }
+    if book.sire_from(floor) is some(sire) { <SireRider sire={sire}/> }
     <p class="hint">"This is history now, and can't be amended."</p>
     <button class="brass" on.click={elevator.visit(book.floor)}>
       "Return to {year_at(book.floor)}"
@@ -31,12 +50,29 @@ pub view Onward(club: Club, book: Studbook, floor: Floor, on.finish) {
         <button class="link" on.click={propose(none)}>"Withdraw"</button>
       </Rider>
     }
+    if state.outcross is some(entry) {
+      sire = DogId { generation: book.at(floor).number, entry, home: :farm }
+      <SireRider sire={sire}>
+        <button class="link" aria-label="Withdraw {name_of(sire)}" on.click={withdraw_sire()}>
+          "Withdraw"
+        </button>
+      </SireRider>
+    }
     <div class="onward">
       <button on.click={@is_amending = true}>
         <Icon name={icons.pen_line}/>
         if state.proposal is none { "Amend a clause" } else { "Amend instead" }
       </button>
-      <button class="brass" on.click={elevator.ascend(club.after_ride(state.proposal))}>
+      if book.may_outcross() {
+        <button id="outcross" on.click={@is_outcrossing = true}>
+          <Icon name={icons.tractor}/>
+          if state.outcross is none { "Outcross" } else { "Change the sire" }
+        </button>
+      }
+      <button
+        class="brass"
+        on.click={elevator.ascend(club.after_ride(state.proposal, outcross: state.outcross))}
+      >
         <Icon name={icons.arrow_big_up}/>
         "Ride up to {year_at(floor + 1)}"
       </button>
@@ -52,6 +88,21 @@ pub view Onward(club: Club, book: Studbook, floor: Floor, on.finish) {
       on.carry={
         propose(value)
         @is_amending = false
+      }
+    />
+  }
+  if @is_outcrossing
+      and floor == book.floor
+      and in_force_after(book.standard(), state.proposal) is some(coming) {
+    <Farmyard
+      seed={club.seed}
+      show={book.at(floor)}
+      standard={coming}
+      chosen={state.outcross}
+      on.close={@is_outcrossing = false}
+      on.choose={
+        choose_sire(value)
+        @is_outcrossing = false
       }
     />
   }

@@ -14,9 +14,7 @@ pub fn cause(trouble: Trouble) -> Text {
 pub view Report(troubles: [Trouble], measured: Ailment?, on.measure: Ailment) {
   <section class="report" aria-label="The vet's report">
     if troubles.is_empty() {
-      <p class="all-clear">
-        <Icon name={icons.stethoscope}/>"The vet finds no trouble with breathing or walking."
-      </p>
+      <AllClear/>
     } else {
       <h3 class="eyebrow">"The vet's report"</h3>
       <ul>
@@ -34,6 +32,26 @@ pub view Report(troubles: [Trouble], measured: Ailment?, on.measure: Ailment) {
       </ul>
     }
   </section>
+}
+
+// The same report, for a dog who isn't in the ring to be measured.
+pub view Notes(troubles: [Trouble]) {
+  <div class="report">
+    if troubles.is_empty() {
+      <AllClear/>
+    } else {
+      <p class="eyebrow">"The vet's report"</p>
+      <ul>
+        for trouble in troubles { <li><Finding trouble={trouble}/></li> }
+      </ul>
+    }
+  </div>
+}
+
+view AllClear() {
+  <p class="all-clear">
+    <Icon name={icons.stethoscope}/>"The vet finds no trouble with breathing or walking."
+  </p>
 }
 
 pub view Finding(trouble: Trouble) {
