@@ -72,6 +72,15 @@
   .plaque { padding-top: 4px; text-align: center; }
 }
 
+/* Three and one would be hung at different scales, so four go in one row or in two. */
+@media (min-width: 700px) {
+  .finale .exhibits.four { display: grid; grid-template-columns: repeat(2, minmax(0, 450px)); }
+}
+
+@media (min-width: 1200px) {
+  .finale .exhibits.four { grid-template-columns: repeat(4, minmax(0, 1fr)); gap: 26px; }
+}
+
 .trends { display: flex; flex-wrap: wrap; justify-content: center; gap: 18px; }
 
 .trend {

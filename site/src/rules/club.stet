@@ -121,6 +121,11 @@ pub fn Club.unamended(self) -> Club {
   Club { ..self, rides: @rides.map(ride => Ride { ..ride, amendment: none }) }
 }
 
+// The same club, had its founder never gone to the farm.
+pub fn Club.uncrossed(self) -> Club {
+  Club { ..self, rides: @rides.map(ride => Ride { ..ride, outcross: none }) }
+}
+
 fn replay(seed: u32, standard: Standard, rides: [Ride]) -> Studbook? {
   claim (result is not none)
     == (rides.size <= 5

@@ -86,9 +86,9 @@ pub fn Studbook.may_outcross(self) -> Bool { 0 < @floor < top_floor and @outcros
 // The farm dog who has this entry among this year's is one that the club may choose.
 pub fn Studbook.offers(self, entry: Entry) -> Bool { @may_outcross() and is_farm_male(entry) }
 
-// The farm dog who was brought in at a stop, once the club has ridden on from it.
-pub fn Studbook.sire_from(self, floor: Int) -> DogId? {
-  if @outcross is some(made) and made.floor == floor { made.sire.id } else { none }
+// The farm dog who was brought in just after this generation's show.
+pub fn Studbook.sire_after(self, generation: Size) -> DogId? {
+  @generations.get(generation + 1)?.farm_sire?.id
 }
 
 // Goes up one floor, and returns false if that's the roof, the amendment makes no sense or the farm

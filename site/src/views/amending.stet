@@ -39,7 +39,7 @@ pub view Onward(club: Club, book: Studbook, floor: Floor, on.finish) {
     if club.rides[floor].amendment is some(amendment) {
       <Rider amendment={amendment} floor={floor}/>
     }
-    if book.sire_from(floor) is some(sire) { <SireRider sire={sire}/> }
+    if book.sire_after(book.at(floor).number) is some(sire) { <SireRider sire={sire}/> }
     <p class="hint">"This is history now, and can't be amended."</p>
     <button class="brass" on.click={elevator.visit(book.floor)}>
       "Return to {year_at(book.floor)}"

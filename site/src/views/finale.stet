@@ -14,8 +14,13 @@ fn exhibits(club: Club, book: Studbook) -> List<Exhibit> {
     Exhibit { title: "What you started with", dog: book.at(0).champion() },
     Exhibit { title: "What you got", dog: book.at(top_floor).champion() },
   ]
-  if club.unamended() != club and club.unamended().studbook() is some(other) {
-    hung.push(Exhibit { title: "Had you never amended", dog: other.at(top_floor).champion() })
+  for (title, supposed) in [
+    ("Had you never amended", club.unamended()),
+    ("Had you never outcrossed", club.uncrossed()),
+  ] {
+    if supposed != club and supposed.studbook() is some(other) {
+      hung.push(Exhibit { title, dog: other.at(top_floor).champion() })
+    }
   }
 
   hung
@@ -31,7 +36,7 @@ pub view Finale(club: Club, book: Studbook) {
       "In {year_at(top_floor)}, the vet passes {sound_count(book.at(top_floor))} of the "
       "{dogs_per_generation} dogs as sound."
     </p>
-    <div class="exhibits">
+    <div class="exhibits" class.four={@hung.size == 4}>
       for exhibit in @hung {
         troubles = examine(exhibit.dog.body)
         <div>

@@ -1,6 +1,8 @@
 import test_tabs { css }
 import ../rules/health { proportion }
-import ../rules/helpers { book_of, century_of, classic, club_of }
+import ../rules/helpers {
+  book_for, book_of, century_of, classic, club_of, farm_males, outcrossed, shunned,
+}
 import ../rules/names { name_of }
 import ../rules/standard { Amendment }
 import ../visits { open_club, room_of }
@@ -63,6 +65,40 @@ test "a club that turned to the vet, and has no sound dog to show for it, was to
   expect tab.is_visible("In 2025, the vet passes 0 of the 24 dogs as sound.")
   expect tab.texts(css(".finale figcaption"))[1] == "Pearl XVII, 2025"
   expect tab.texts(css(".finale .plaque"))[1].contains("back 456% of leg")
+}
+
+test "a founder who only outcrossed is shown the dog that there would have been without it" {
+  tab = open_club(shunned(sire: each(farm_males)))
+  tab.click("Portrait gallery")
+  expect tab.texts(css(".finale h2")) == ["Exactly what you asked for"]
+  expect tab.texts(css(".finale h3"))
+    == ["What you started with", "What you got", "Had you never outcrossed"]
+  expect tab.texts(css(".finale figcaption"))[2] == "Agatha XVII, 2025"
+  expect tab.count(css(".exhibits > :nth-child(3) .ailing")) == 5
+}
+
+test "never outcrossing keeps the amendments, and never amending keeps the outcross" {
+  sire = each(farm_males)
+  tab = open_club(outcrossed(club_of(classic, too_late), 1985, sire: sire))
+  tab.click("Portrait gallery")
+  expect tab.texts(css(".finale h3"))[2..] == ["Had you never amended", "Had you never outcrossed"]
+  unamended = book_for(shunned(sire: sire)).at(5).champion()
+  expect tab.texts(css(".finale figcaption"))[2..]
+    == ["{name_of(unamended.id)}, 2025", "Pearl XVII, 2025"]
+  expect tab.texts(css(".finale .plaque"))[3].contains("back 456% of leg")
+}
+
+test "four portraits are hung at one size, in a window of any width" {
+  set_time_limit(120s)
+  tab = open_club(outcrossed(club_of(classic, too_late), 1985))
+  tab.click("Portrait gallery")
+  for width in [320, 390, 620, 699, 700, 1000, 1199, 1200, 1400] {
+    tab.resize(width, 900)
+    widths =
+      List.filled_by(4, i => tab.bounding_box(css(".exhibits > :nth-child({i + 1}) .canvas")).width)
+    expect widths.all(it => it.is_near(widths[0], 0.5))
+    expect not tab.overflows_horizontally(css("html"))
+  }
 }
 
 test "a chart's line is in the shade for just the champions that had the trouble" {

@@ -2,7 +2,7 @@
 import icons { Icon }
 import ../art/figure { Likeness, room_for }
 import ../rules/club { Club }
-import ../rules/dogs { Dog }
+import ../rules/dogs { Dog, DogId }
 import ../rules/health { Ailment, Trouble, complaint, proportion }
 import ../rules/names { name_of }
 import ../rules/portraits { Portrait, portraits }
@@ -10,6 +10,7 @@ import ../rules/standard { Amendment }
 import ../rules/studbook { Floor, Studbook, first_year, generations_per_ride, top_floor, year_of }
 import ./amending { wording }
 import ./finale { Finale }
+import ./outcrossing { outcross_wording }
 import ./trends { Trends }
 
 pub view Gallery(club: Club, book: Studbook, floor: Floor) {
@@ -25,9 +26,14 @@ pub view Gallery(club: Club, book: Studbook, floor: Floor) {
     </p>
     <ol>
       for portrait in @hung key portrait.dog.id {
+        generation = portrait.dog.id.generation
         <li>
           <Painting dog={portrait.dog} room={@room}/>
-          <Plaque portrait={portrait} amendment={amendment_at(club, portrait.dog.id.generation)}/>
+          <Plaque
+            portrait={portrait}
+            amendment={amendment_at(club, generation)}
+            sire={book.sire_after(generation)}
+          />
         </li>
       }
     </ol>
@@ -48,7 +54,7 @@ pub view Painting(dog: Dog, room: F64?) {
   </figure>
 }
 
-view Plaque(portrait: Portrait, amendment: Amendment?) {
+view Plaque(portrait: Portrait, amendment: Amendment?, sire: DogId?) {
   <div class="plaque">
     <p class="exaggerations">
       if portrait.dog.id.generation == 0 {
@@ -76,6 +82,7 @@ view Plaque(portrait: Portrait, amendment: Amendment?) {
       }
     </ul>
     if amendment is some(made) { <p class="wording">{wording(made)}</p> }
+    if sire is some(id) { <p class="wording outcross">{outcross_wording(id)}</p> }
   </div>
 }
 

@@ -1,6 +1,6 @@
 import test_tabs { css }
 import ../rules/anatomy { measure }
-import ../rules/helpers { book_of, classic, club_of }
+import ../rules/helpers { book_of, classic, club_of, welcomed }
 import ../rules/phrases { Phrase }
 import ../visits { open_club, room_of }
 
@@ -45,6 +45,16 @@ test "the plaques record the exaggeration, the trouble, the amendment and the re
       .count(it => it.starts_with("Recovered from “Snores while awake”: muzzle"))
     == 1
   expect tab.texts(css(".receding")).any(it => it.contains("nose"))
+}
+
+test "the plaque of the stop that outcrossed names the sire, below its amendment" {
+  tab = open_club(welcomed(sire: 2))
+  tab.click("Portrait gallery")
+  expect tab.texts(css(".gallery > ol > li:has(.wording) :is(figcaption, .wording)"))[1..]
+    == ["For “a luxurious coat”, read “room to breathe”.", "Outcross to Shep X, a farm dog."]
+  expect tab.texts(css(".gallery > ol > li:has(.outcross) figcaption"))[0].ends_with(", 1985")
+  tab.click("1965")
+  expect tab.count(css(".gallery .wording")) == 0
 }
 
 test "a nose that comes back by small steps is recorded as less extreme" {
