@@ -1,7 +1,7 @@
 import json
 import test_tabs { css, open_tab, wait }
 import ./rules/club { BreedName, Club }
-import ./rules/helpers { classic, club_of, forged_clubs }
+import ./rules/helpers { classic, club_of, forged_clubs, welcomed }
 import ./rules/phrases { Phrase }
 import ./visits { current_year, open_club, ride_to }
 
@@ -114,6 +114,21 @@ test "a breed that was saved long ago comes back, with its proposal" {
   tab.reload()
   expect tab.texts(css("h1, .scorecard .words, .rider .wording"))
     == ["Sofa Hound", "a level back", "a merry tail", "Strike out “a level back”."]
+
+  tab.click("Outcross")
+  tab.click("Choose Shep VII")
+  ride_to(tab, 1985)
+  expect tab.texts(css(".scorecard .words")) == ["a merry tail"]
+  expect tab.is_visible("The club's one outcross was used in 1965.")
+}
+
+test "a saved breed comes back with the farm dog who was chosen for it" {
+  tab = open_tab("/")
+  tab.store(:local, "breed-standard", json.fill(`{"club": ?, "outcross": 6}`, club_of(classic, [
+    none,
+  ])))
+  tab.reload()
+  expect tab.texts(css(".rider .wording")) == ["Outcross to Shep IV, a farm dog."]
 }
 
 test "a saved proposal that doesn't fit the standard is ignored" {
@@ -151,6 +166,13 @@ test "clicking at random never breaks the page" {
   set_time_limit(120s)
   rides = each(1, 4)
   tab = open_club(club_of(classic, List.filled(rides, none)))
+  tab.set_frame_rate(4)
+  tab.run_random_steps(60)
+}
+
+test "clicking at random never breaks a breed that has outcrossed" {
+  set_time_limit(120s)
+  tab = open_club(welcomed())
   tab.set_frame_rate(4)
   tab.run_random_steps(60)
 }

@@ -1,5 +1,5 @@
-import test_tabs { css, open_tab, wait }
-import ./rules/helpers { classic, club_of, forged_clubs }
+import test_tabs { BrowserTab, css, open_tab, wait }
+import ./rules/helpers { classic, club_of, forged_clubs, welcomed }
 import ./visits { current_year, open_club, recorded, ride_to }
 
 with test_tabs
@@ -108,4 +108,49 @@ test "a link that was sent long ago still leads to the same dogs" {
   expect tab.texts(css("h1, .ring hgroup")) == ["Chien très ~long?", "Muffin XIII Champion of 2005"]
   expect tab.texts(css(".scorecard .words"))
     == ["room to breathe", "legs in proportion", "a sound way of going"]
+}
+
+test "a link that was sent before there were outcrosses can still make one" {
+  tab = open_tab("/?breed={sent_code}")
+  tab.click("Outcross")
+  tab.click("Choose Shep XIII")
+  ride_to(tab, 2025)
+  expect tab.is_visible("The club's one outcross was used in 2005.")
+}
+
+// A link's record, with an outcross, just as the page first wrote it.
+const outcrossed_record =
+  `{"breed":"Test Hound","seed":1,"standard":{"clauses":["shorter_nose","luxurious_coat"]`
+    + `},"rides":[{},{},{},{"amendment":{"reword":["luxurious_coat","easy_breath"]},"outcross":4},{}]}`
+
+// The dogs of 2025, and then a pedigree that has farm dogs in it.
+fn read_dogs(tab: BrowserTab) -> List<Text> {
+  ring = tab.texts(css(".lineup li, .scorecard li, .news"))
+  tab.click("Stud book")
+  tab.type("Year of the show", "1987")
+  ring + tab.texts(css(".lineage, .pedigree li, .results tbody tr"))
+}
+
+test "a link carries the outcross, with the same dogs, farm dogs and pedigrees" {
+  tab = open_club(welcomed(sire: 4))
+  tab.click("Copy link")
+  (_, some(query)) = (tab.copied() else "").cut('?') else panic("no link was copied")
+  expect query == "breed={codec.base64_url(outcrossed_record)}"
+  friend = open_tab("/?{query}", browser: "friend")
+  expect read_dogs(friend) == read_dogs(tab)
+  expect friend.texts(css("[aria-label=Parents] .name"))[0] == "Moss X"
+}
+
+test "a link is turned away with a second outcross, one in 1925, or a sire who wasn't offered" {
+  altered = each(
+    outcrossed_record.replace(`{}]`, `{"outcross":0}]`),
+    outcrossed_record.replace(`,"outcross":4`, "").replace(`[{}`, `[{"outcross":4}`),
+    outcrossed_record.replace(`"outcross":4`, `"outcross":5`),
+    outcrossed_record.replace(`"outcross":4`, `"outcross":8`),
+    outcrossed_record.replace(`"outcross":4`, `"outcross":24`),
+    outcrossed_record.replace(`"outcross":4`, `"outcross":-2`),
+  )
+  tab = open_tab("/?breed={codec.base64_url(altered)}")
+  expect tab.has_text(css(".toasts"), "That link doesn't lead to a breed.")
+  expect tab.texts(css("h1")) == ["The Breed Standard"]
 }
