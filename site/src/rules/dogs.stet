@@ -51,6 +51,12 @@ pub fn lines_behind(generation: Size) -> Int {
   1 << generation
 }
 
+// That's why adding up the parents' farm lines gives a puppy the average of their shares.
+pub proof fn lines_double(generation: Size) {
+  require generation < last_generation
+  claim lines_behind(0) == 1 and lines_behind(generation + 1) == 2 * lines_behind(generation)
+}
+
 // One of the foundation stock. These vary twice as much as a litter does.
 pub fn founder(entry: Entry, edit rng: Rng) -> Dog {
   claim result.id == DogId { generation: 0, entry } and result.parents is none

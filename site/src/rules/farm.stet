@@ -1,6 +1,7 @@
 // The foundation stock's other descendants, whom nobody has judged or improved.
 import random { Rng }
 import ./dogs { Dog, DogId, Entry, is_puppy_of, last_generation, puppy }
+import ./generations { sexes_alternate }
 import ./studbook { foundation_stock }
 import ./traits { Trait }
 
@@ -44,6 +45,12 @@ pub fn Farm.males(self, number: Size) -> List<Dog> {
 pub fn is_farm_male(entry: Entry) -> Bool { entry < dogs_per_farm_generation and entry % 2 == 0 }
 
 fn bred(earlier: [Dog], number: Size, edit rng: Rng) -> List<Dog> {
+  require 1 <= number <= last_generation
+  proved require is_generation(earlier, number - 1)
+  claim is_generation(result, number)
+  claim every dog in result { is_bred_from_plainest(dog, earlier) }
+
+  proof sexes_alternate(earlier)
   sires = plainest_first(earlier.filter(dog => dog.id.is_male()))
   dams = plainest_first(earlier.filter(dog => not dog.id.is_male()))
   var dogs = List<Dog>()
@@ -57,7 +64,18 @@ fn bred(earlier: [Dog], number: Size, edit rng: Rng) -> List<Dog> {
 }
 
 fn plainest_first(dogs: [Dog]) -> List<Dog> {
-  dogs.sorted_by(dog => (Trait.all.sum(trait => dog.body.excess(trait)), dog.id.entry))
+  claim is_permutation(result, dogs)
+  claim every later in 0..result.size {
+    every earlier in 0..later { not comes_before(result[later], result[earlier]) }
+  }
+
+  dogs.sorted_by(dog => (total_excess(dog), dog.id.entry))
+}
+
+fn total_excess(dog: Dog) -> Int {
+  claim result == distance(dog)
+
+  Trait.all.sum(trait => dog.body.excess(trait))
 }
 
 spec fn is_generation(dogs: [Dog], number: Int) -> Bool {
@@ -68,18 +86,33 @@ spec fn is_generation(dogs: [Dog], number: Int) -> Bool {
 
 spec fn is_bred_from_plainest(dog: Dog, earlier: [Dog]) -> Bool {
   parents = dog.parents else return false
-  parents.sire.is_male()
-    and not parents.dam.is_male()
-    and is_kept(parents.sire, earlier)
-    and is_kept(parents.dam, earlier)
-    and is_puppy_of(dog, earlier[parents.sire.entry], earlier[parents.dam.entry])
+  sire = earlier.get(parents.sire.entry) else return false
+  dam = earlier.get(parents.dam.entry) else return false
+  sire.id.is_male()
+    and not dam.id.is_male()
+    and is_kept(sire, earlier)
+    and is_kept(dam, earlier)
+    and is_puppy_of(dog, sire, dam)
 }
 
-// This dog is one of the two of its sex that are nearest an ordinary farm dog.
-spec fn is_kept(id: DogId, dogs: [Dog]) -> Bool {
-  rivals = dogs.filter(dog => dog.id.is_male() == id.is_male()).sorted_by(dog => {
-    (Trait.all.sum(trait => (dog.body.level(trait) - trait.ordinary).abs()), dog.id.entry)
-  })
+// At most one other dog of its sex is plainer than this one.
+spec fn is_kept(dog: Dog, dogs: [Dog]) -> Bool {
+  every one in dogs {
+    every other in dogs {
+      if is_plainer_rival(one, dog) and is_plainer_rival(other, dog) { one == other }
+    }
+  }
+}
 
-  id.entry < dogs.size and any i in 0..2 { i < rivals.size and rivals[i].id == id }
+spec fn is_plainer_rival(rival: Dog, dog: Dog) -> Bool {
+  rival.id.is_male() == dog.id.is_male() and comes_before(rival, dog)
+}
+
+spec fn comes_before(one: Dog, other: Dog) -> Bool {
+  (ours, theirs) = (distance(one), distance(other))
+  ours < theirs or (ours == theirs and one.id.entry < other.id.entry)
+}
+
+spec fn distance(dog: Dog) -> Int {
+  Trait.all.sum(trait => (dog.body.level(trait) - trait.ordinary).abs())
 }

@@ -7,7 +7,7 @@ fn parents(dogs: [Dog]) -> List<DogId> {
   })
 }
 
-fn distance(dog: Dog) -> Int {
+fn excess_of(dog: Dog) -> Int {
   Trait.all.sum(trait => (dog.body.level(trait) - trait.ordinary).abs())
 }
 
@@ -15,7 +15,7 @@ fn distance(dog: Dog) -> Int {
 fn plainer_count(dog: Dog, generation: [Dog]) -> Int {
   generation.count(other => {
     other.id.is_male() == dog.id.is_male()
-      and (distance(other), other.id.entry) < (distance(dog), dog.id.entry)
+      and (excess_of(other), other.id.entry) < (excess_of(dog), dog.id.entry)
   })
 }
 
@@ -40,7 +40,7 @@ test "of two dogs that are as plain as each other, the earlier born is kept" {
     for dogs in Farm(u32(seed)).generations {
       ranked = plainest_first(dogs.reversed())
       for i in 1..ranked.size {
-        if distance(ranked[i - 1]) != distance(ranked[i]) { continue }
+        if excess_of(ranked[i - 1]) != excess_of(ranked[i]) { continue }
         expect ranked[i - 1].id.entry < ranked[i].id.entry
         ties += 1
       }

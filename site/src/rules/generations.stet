@@ -105,6 +105,10 @@ pub fn Generation.bred(
   number = @number + 1
   var dogs = List<Dog>()
   for entry in 0..dogs_per_generation {
+    invariant every dog in dogs {
+      has_parents_in(dog, self, if dog.id.entry < 12 { farm_sire } else { none })
+    }
+
     // The club's sire is drawn even if he isn't used, so that an outcross moves no other draw.
     club_sire = choose_stud(sires, edit rng)
     sire = if farm_sire is some(dog) and entry < crossbred_count { dog } else { club_sire }
@@ -116,7 +120,7 @@ pub fn Generation.bred(
 }
 
 // Half of each generation is male, so there are always enough of each sex to breed from.
-proof fn sexes_alternate(dogs: [Dog]) {
+pub proof fn sexes_alternate(dogs: [Dog]) {
   require every entry, dog in dogs { dog.id.entry == entry }
   claim dogs.count(dog => dog.id.is_male()) == (dogs.size + 1) / 2
   claim dogs.count(dog => not dog.id.is_male()) == dogs.size / 2

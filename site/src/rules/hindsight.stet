@@ -40,6 +40,10 @@ pub table verdict(now: Int, fewest: Int, has_vets_phrase: Bool) -> Str {
 
 pub fn verdict_on(history: [Generation]) -> Text {
   require history.size > 0
+  spec last = history[history.size - 1]
+  claim (result == "Too little, too late")
+    == (sound_count(last) == 0
+      and last.standard.clauses.any(phrase => phrase is :easy_breath | :sound_gait | :no_excess))
 
   counts = history.map(sound_count)
   has_vets_phrase = history[history.size - 1].standard.clauses.any(it => it.topic == :health)

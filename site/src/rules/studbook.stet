@@ -54,6 +54,11 @@ pub type Studbook {
         none
       }
   }
+  // There's no farm blood in the club unless, and until, it outcrosses.
+  claim every number, generation in @generations {
+    (@outcross is some(made) and number > 10 * made.floor)
+      or every dog in generation.dogs { dog.farm_lines == 0 }
+  }
   // The standard only changes just after a stop.
   claim every number in 1..@generations.size {
     (number - 1) % generations_per_ride == 0
@@ -168,4 +173,14 @@ pub fn Studbook.dog(self, id: DogId) -> read Dog {
   }
 
   @generations[id.generation].dogs[id.entry]
+}
+
+// No pedigree has a gap in it before 1925, in the club or on the farm.
+pub proof fn parents_are_on_record(book: Studbook, id: DogId) {
+  require book.has(id) and id.generation > 0
+  claim book.dog(id).parents is some(parents)
+    and book.has(parents.sire)
+    and book.has(parents.dam)
+    and parents.sire.generation == id.generation - 1
+    and parents.dam.generation == id.generation - 1
 }
