@@ -1,4 +1,5 @@
 import random
+import ./helpers { book_for, club_of, outcrossed }
 import ./phrases { Phrase }
 
 fn founded(clauses: [Phrase], seed: Int) -> Generation {
@@ -42,4 +43,22 @@ test "the best male sires the most puppies, over many litters" {
   males = show.ranking().filter(dog => dog.id.is_male())
   counts = males[..4].map(male => puppies.count(dog => dog.parents?.sire == male.id))
   expect counts.sum() == 1200 and counts.reversed().is_sorted()
+}
+
+// Where each puppy's sire and dam stood among their own sex.
+fn parents_ranks(show: Generation, seed: u32) -> List<Int?> {
+  var rng = random.new(seed)
+  show.bred(show.standard, edit rng).dogs.flat_map(dog => {
+    parents = dog.parents else panic("a puppy has no parents")
+    [parents.sire, parents.dam].map(id => {
+      show.ranking().filter(it => it.id.is_male() == id.is_male()).find_where(it => it.id == id)
+    })
+  })
+}
+
+test "the same draws pick the same places, whichever dogs have farm blood" (seed: u32) {
+  club = club_of([:merry_tail], [none, :reword(:merry_tail, :rich_color)], seed: 3)
+  mixed = book_for(outcrossed(club, 1945)).generations[11]
+  expect Set.of(mixed.ranking()[..8].map(dog => dog.farm_lines)).size == 2
+  expect parents_ranks(mixed, seed) == parents_ranks(founded([:shorter_nose], 1), seed)
 }
