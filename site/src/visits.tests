@@ -27,6 +27,9 @@ pub fn current_year(tab: BrowserTab) -> Text {
   tab.texts(css(".floor-buttons [aria-current=true]")).join(" ")
 }
 
+// A tab reads a space that doesn't break as an ordinary one.
+pub fn as_read(text: Str) -> Text { text.replace("\u{a0}", " ") }
+
 // How many millimeters wide the likeness inside an element is.
 pub fn room_of(tab: BrowserTab, selector: Str) -> F64 {
   frame = tab.attribute(css("{selector} .likeness"), "viewBox") else panic("no frame")

@@ -67,4 +67,5 @@ fn between(body: Traits, trait: Trait, least: Int, most: Int) -> Int {
   least + (most - least) * body.level(trait) / top_level
 }
 
-pub fn centimeters(millimeters: Int) -> Text { "{millimeters / 10}.{millimeters % 10} cm" }
+// The space doesn't break, so a line never ends between the number and its unit.
+pub fn centimeters(millimeters: Int) -> Text { "{millimeters / 10}.{millimeters % 10}\u{a0}cm" }

@@ -16,5 +16,5 @@ test "ears that stand up don't hang" {
   expect measure(ordinary().changing(:lift, 620), :ear_drop) == 0
 }
 
-expect centimeters(109) == "10.9 cm"
-expect centimeters(3) == "0.3 cm"
+expect centimeters(109) == "10.9\u{a0}cm"
+expect centimeters(3) == "0.3\u{a0}cm"

@@ -1,7 +1,7 @@
 import json
 import test_tabs { BrowserTab, css, open_tab, wait }
 import ../rules/helpers { book_for, classic, club_of, outcrossed, shunned }
-import ../visits { current_year, open_club, recorded, ride_to, room_of }
+import ../visits { as_read, current_year, open_club, recorded, ride_to, room_of }
 import ./vet { cause }
 
 with test_tabs
@@ -60,7 +60,7 @@ test "each of the five dogs has its own marks and its own report, and all are dr
     (tail, nose) = (F64(dog.body.level(:curl)) / 10.0, F64(1000 - dog.body.level(:muzzle)) / 10.0)
     expect tab.texts(css("{card} dd")) == [tail.to_fixed(1), nose.to_fixed(1)]
     expect tab.texts(css("{card} .points")) == ["{(tail + nose).to_fixed(1)} of 200 marks"]
-    expect tab.texts(css("{card} .cause")) == examine(dog.body).map(cause)
+    expect tab.texts(css("{card} .cause")) == examine(dog.body).map(cause).map(as_read)
     expect tab.count(css("{card} .all-clear")) == Int(dog.id.is_farm_dog())
     expect room_of(tab, card).is_near(largest, 0.1)
   }

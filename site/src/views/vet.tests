@@ -2,13 +2,13 @@ import test_tabs { css }
 import ../rules/helpers { book_of, classic, club_of }
 import ../rules/anatomy { measure }
 import ../rules/health { examine }
-import ../visits { open_club }
+import ../visits { as_read, open_club }
 
 test "a cause gives both lengths, their proportion and the limit" {
   expect cause(Trouble { ailment: :flat_face, part: 29, whole: 170, percent: 17 })
-    == "The muzzle (2.9 cm) is 17% of the skull (17.0 cm). Sound is at least 40%."
+    == "The muzzle (2.9\u{a0}cm) is 17% of the skull (17.0\u{a0}cm). Sound is at least 40%."
   expect cause(Trouble { ailment: :long_spine, part: 822, whole: 105, percent: 782 })
-    == "The back (82.2 cm) is 782% of the leg (10.5 cm). Sound is at most 320%."
+    == "The back (82.2\u{a0}cm) is 782% of the leg (10.5\u{a0}cm). Sound is at most 320%."
 }
 
 test "a sound dog has no findings and no calipers" with test_tabs {
@@ -29,19 +29,21 @@ test "each trouble is listed with the dog's own lengths, and can be measured on 
     "Walking: Too much dog for the legs",
     "Walking: Each stair is a cliff",
   ]
-  expect tab.texts(css(".report .cause"))[..2] == [
-    cause(Trouble {
-      ailment: :flat_face,
-      part: muzzle,
-      whole: skull,
-      percent: muzzle * 100 / skull,
-    }),
-    cause(Trouble { ailment: :long_spine, part: back, whole: legs, percent: back * 100 / legs }),
-  ]
+  expect tab.texts(css(".report .cause"))[..2]
+    == [
+      cause(Trouble {
+        ailment: :flat_face,
+        part: muzzle,
+        whole: skull,
+        percent: muzzle * 100 / skull,
+      }),
+      cause(Trouble { ailment: :long_spine, part: back, whole: legs, percent: back * 100 / legs }),
+    ].map(as_read)
   expect tab.texts(css(".caliper text"))
-    == ["skull {centimeters(skull)}", "muzzle {centimeters(muzzle)}"]
+    == ["skull {centimeters(skull)}", "muzzle {centimeters(muzzle)}"].map(as_read)
   tab.click(css(".report li:nth-child(2) button"))
-  expect tab.texts(css(".caliper text")) == ["leg {centimeters(legs)}", "back {centimeters(back)}"]
+  expect tab.texts(css(".caliper text"))
+    == ["leg {centimeters(legs)}", "back {centimeters(back)}"].map(as_read)
 }
 
 test "a caliper is drawn as long as its label says" with test_tabs {
@@ -63,7 +65,7 @@ test "the report is about whichever dog is in the ring" with test_tabs {
   expect reports.any(it => it.is_empty()) and reports.any(it => it.size > 1)
   for i, causes in reports {
     tab.click(css(".lineup li:nth-child({i + 1}) button"))
-    expect tab.texts(css(".report .cause")) == causes
+    expect tab.texts(css(".report .cause")) == causes.map(as_read)
     expect tab.count(css(".all-clear")) == Int(causes.is_empty())
   }
 }
