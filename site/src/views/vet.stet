@@ -2,13 +2,15 @@
 import icons { Icon }
 import ../rules/anatomy { centimeters }
 import ../rules/health { Ailment, Trouble, complaint }
+import ../rules/ratios { limit_of, ratio_of }
 
 // The proportion that caused a trouble, in words. Wherever a trouble is named, this goes with it.
 pub fn cause(trouble: Trouble) -> Text {
   ailment = trouble.ailment
-  limit = if ailment.side == :at_least { "at least" } else { "at most" }
-  "The {ailment.part.label} ({centimeters(trouble.part)}) is {trouble.percent}% of the "
-    + "{ailment.whole.label} ({centimeters(trouble.whole)}). Sound is {limit} {ailment.limit}%."
+  side = if ailment.side == :at_least { "at least" } else { "at most" }
+  comparison = ratio_of(ailment, trouble.percent).against("the {ailment.whole.label}")
+  "The {ailment.part.label} ({centimeters(trouble.part)}) is {comparison} "
+    + "({centimeters(trouble.whole)}). Sound is {side} {limit_of(ailment).text()}."
 }
 
 pub view Report(troubles: [Trouble], measured: Ailment?, on.measure: Ailment) {
