@@ -44,6 +44,13 @@ pub fn welcomed(sire: Entry = 0) -> Club {
   outcrossed(club_of([:shorter_nose, :luxurious_coat], amendments), 1985, sire: sire)
 }
 
+pub const too_late: List<Amendment?> = [
+  none, none, none, :reword(:shorter_nose, :easy_breath), :reword(:level_back, :sound_gait),
+]
+
+// The same amendments are in time with an outcross to Shep X, in the year of the first.
+pub fn rescued() -> Club { outcrossed(club_of(classic, too_late), 1985, sire: 2) }
+
 pub fn century_of(clauses: [Phrase], seed: u32 = 1) -> Studbook {
   book_of(clauses, [none, none, none, none, none], seed: seed)
 }

@@ -1,7 +1,8 @@
 import test_tabs { css }
 import ../rules/health { proportion }
 import ../rules/helpers {
-  book_for, book_of, century_of, classic, club_of, farm_males, outcrossed, shunned,
+  book_for, book_of, century_of, classic, club_of, farm_males, outcrossed, rescued, shunned,
+  too_late,
 }
 import ../rules/names { name_of }
 import ../rules/standard { Amendment }
@@ -54,17 +55,13 @@ test "a founder who never amended has nothing to compare with" {
   expect tab.count(css(".finale .painting")) == 2
 }
 
-const too_late: List<Amendment?> = [
-  none, none, none, :reword(:shorter_nose, :easy_breath), :reword(:level_back, :sound_gait),
-]
-
 test "a club that turned to the vet, and has no sound dog to show for it, was too late" {
   tab = open_club(club_of(classic, too_late))
   tab.click("Portrait gallery")
   expect tab.texts(css(".finale h2")) == ["Too little, too late"]
   expect tab.is_visible("In 2025, the vet passes 0 of the 24 dogs as sound.")
   expect tab.texts(css(".finale figcaption"))[1] == "Pearl XVII, 2025"
-  expect tab.texts(css(".finale .plaque"))[1].contains("back 456% of leg")
+  expect tab.texts(css(".finale .plaque"))[1].contains("back 4.6 times leg")
 }
 
 test "a founder who only outcrossed is shown the dog that there would have been without it" {
@@ -85,7 +82,16 @@ test "never outcrossing keeps the amendments, and never amending keeps the outcr
   unamended = book_for(shunned(sire: sire)).at(5).champion()
   expect tab.texts(css(".finale figcaption"))[2..]
     == ["{name_of(unamended.id)}, 2025", "Pearl XVII, 2025"]
-  expect tab.texts(css(".finale .plaque"))[3].contains("back 456% of leg")
+  expect tab.texts(css(".finale .plaque"))[3].contains("back 4.6 times leg")
+}
+
+test "the finale gives large proportions as multiples" {
+  tab = open_club(rescued())
+  tab.click("Portrait gallery")
+  expect tab.texts(css(".finale figcaption"))[2..] == ["Nutmeg XVII, 2025", "Pearl XVII, 2025"]
+  plaques = tab.texts(css(".finale .plaque"))
+  expect plaques[2].contains("skin fold 3 times muzzle")
+  expect plaques[2].contains("back 17.6 times leg") and plaques[3].contains("back 4.6 times leg")
 }
 
 test "four portraits are hung at one size, in a window of any width" {

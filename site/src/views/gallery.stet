@@ -6,6 +6,7 @@ import ../rules/dogs { Dog, DogId }
 import ../rules/health { Ailment, Trouble, complaint, proportion }
 import ../rules/names { name_of }
 import ../rules/portraits { Portrait, portraits }
+import ../rules/ratios { ratio_of }
 import ../rules/standard { Amendment }
 import ../rules/studbook { Floor, Studbook, first_year, generations_per_ride, top_floor, year_of }
 import ./amending { wording }
@@ -96,5 +97,5 @@ pub view Ailing(troubles: [Trouble]) {
 }
 
 fn brief_cause(ailment: Ailment, percent: Int) -> Text {
-  "{ailment.part.label} {percent}% of {ailment.whole.label}"
+  "{ailment.part.label} {ratio_of(ailment, percent).against(ailment.whole.label)}"
 }

@@ -1,12 +1,19 @@
-import test_tabs { css }
+import test_tabs { BrowserTab, css }
 import ../rules/anatomy { measure }
-import ../rules/helpers { book_of, classic, club_of, welcomed }
+import ../rules/helpers { book_of, classic, club_of, rescued, welcomed }
 import ../rules/phrases { Phrase }
 import ../visits { open_club, room_of }
 
 with test_tabs
 
 const repented: List<Amendment?> = [none, none, :reword(:shorter_nose, :no_excess), none, none]
+
+// The troubles and recoveries below a portrait.
+fn plaque_of(tab: BrowserTab, name: Str) -> List<Text> {
+  sitters = tab.texts(css(".gallery > ol figcaption"))
+  at = sitters.find_where(it => it.starts_with("{name},")) else panic("no portrait")
+  tab.texts(css(".gallery > ol > li:nth-child({at + 1}) :is(.ailing, .cured)"))
+}
 
 test "the gallery has a champion for each decade up to the floor that's being visited" {
   tab = open_club(club_of([:shorter_nose], repented))
@@ -107,4 +114,29 @@ test "each trouble that leaves the plaques is named as a recovery, in the same w
     expect tab.texts(css(".gallery > ol > li:nth-child({plaque}) .cured strong"))
       == had.filter(it => not has.has(it)).map(it => "Recovered from “{it.cut(':').0}”:")
   }
+}
+
+test "the plaques give large proportions as multiples, for troubles and recoveries alike" {
+  tab = open_club(rescued())
+  tab.click("Portrait gallery")
+  pearl = plaque_of(tab, "Pearl XII")
+  expect pearl.has("An aching, sagging spine: back 3.5 times leg")
+  expect pearl.has("Recovered from “Each stair is a cliff”: leg 128% of stair")
+  expect plaque_of(tab, "Bertie XIV").has("An aching, sagging spine: back 4 times leg")
+  expect plaque_of(tab, "Button XV")
+    .has("Recovered from “An aching, sagging spine”: back 2.7 times leg")
+}
+
+test "a champion who's only just past a limit has one figure, wherever it's given" {
+  tab = open_club(club_of([:level_back], [none], seed: 5))
+  report: List<Text> = [
+    "The back (67.7 cm) is 3.23 times the leg (20.9 cm). Sound is at most 3.2 times.",
+  ]
+  expect tab.texts(css(".report .cause")) == report
+  tab.click("Outcross")
+  expect tab.texts(css(".champion .cause")) == report
+  tab.click("Cancel")
+  tab.click("Portrait gallery")
+  expect plaque_of(tab, "Mungo IV").has("An aching, sagging spine: back 3.23 times leg")
+  expect tab.texts(css(".trend figcaption span"))[0].ends_with("and 3.23 times in 1945.")
 }

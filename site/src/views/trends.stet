@@ -3,6 +3,7 @@ import ../art/geometry { point }
 import ../rules/generations { Generation }
 import ../rules/health { complaint }
 import ../rules/hindsight { Trend, trends }
+import ../rules/ratios { limit_of, ratio_of }
 import ../rules/studbook { first_year, year_of }
 
 const plot_width = 240.0
@@ -37,9 +38,7 @@ view Chart(trend: Trend, amended: [Int]) {
   <figure class="trend">
     <figcaption>
       <strong>{complaint(ailment)}</strong>
-      <span>
-        "The {ailment.part.label} was {percents[0]}% of the {ailment.whole.label} in {first_year}, and {percents[last]}% in {year_of(last)}."
-      </span>
+      <span>{caption(trend)}</span>
     </figcaption>
     <svg viewBox="-38 -4 {plot_width + 44.0} {plot_height + 20.0}" aria-hidden="true">
       if ailment.side == :at_least {
@@ -52,11 +51,23 @@ view Chart(trend: Trend, amended: [Int]) {
       }
       <path class="axis" d="M0 0V{plot_height}H{plot_width}"/>
       <path class="course" d="M{points.join("L")}"/>
-      <text class="limit" x="-4" y={limit_y + 3.0}>"{ailment.limit}%"</text>
+      <text class="limit" x="-4" y={limit_y + 3.0}>{limit_of(ailment).label()}</text>
       <text y={plot_height + 13.0}>{first_year}</text>
       <text class="end" x={plot_width} y={plot_height + 13.0}>{year_of(last)}</text>
     </svg>
   </figure>
+}
+
+fn caption(trend: Trend) -> Text {
+  Trend { ailment, percents } = trend
+  last = percents.size - 1
+  (before, after) = (ratio_of(ailment, percents[0]), ratio_of(ailment, percents[last]))
+  whole = "the {ailment.whole.label}"
+
+  // The second figure can only do without its words if it's of the same kind as the first.
+  is_alike = (before is :percent(_)) == (after is :percent(_))
+  "The {ailment.part.label} was {before.against(whole)} in {first_year}, and "
+    + "{if is_alike { after.text() } else { after.against(whole) }} in {year_of(last)}."
 }
 
 fn x_of(generation: Int, last: Int) -> F64 { plot_width * F64(generation) / F64(max(1, last)) }
