@@ -103,6 +103,7 @@
   .unsound { fill: #a82f2822; }
   .axis { fill: none; stroke: #bfae85; }
   .amended { stroke: var(--faded); stroke-dasharray: 3 3; }
+  .outcrossed { fill: var(--farm); }
   .course { fill: none; stroke: var(--wall); stroke-width: 2; stroke-linejoin: round; }
 }
 

@@ -17,18 +17,26 @@ pub view Trends(history: [Generation]) {
     .filter(it => it.standard != history[it.number - 1].standard)
     .map(it => it.number - 1)
 
+  // The farm dog was brought in at the show before his puppies'.
+  live outcrossed = history.first_where(it => it.farm_sire is not none).map(it => it.number - 1)
+
   if not @found.is_empty() {
     <h2>"The vet's charts"</h2>
     <p>
       "Each follows one proportion through every champion. The shaded side is unsound, and a dashed line is an amendment."
+      if @outcrossed is some(generation) {
+        " The triangle marks the outcross of {year_of(generation)}."
+      }
     </p>
     <div class="trends">
-      for trend in @found { <Chart trend={trend} amended={@amended}/> }
+      for trend in @found {
+        <Chart trend={trend} amended={@amended} outcrossed={@outcrossed}/>
+      }
     </div>
   }
 }
 
-view Chart(trend: Trend, amended: [Int]) {
+view Chart(trend: Trend, amended: [Int], outcrossed: Int?) {
   Trend { ailment, percents } = trend
   last = percents.size - 1
   top = 1.12 * F64(max(percents.max() else 0, ailment.limit))
@@ -48,6 +56,10 @@ view Chart(trend: Trend, amended: [Int]) {
       }
       for generation in amended {
         <path class="amended" d="M{x_of(generation, last)} 0v{plot_height}"/>
+      }
+      // It's under the axis, where it can't hide an amendment of the same year.
+      if outcrossed is some(generation) {
+        <path class="outcrossed" d="M{x_of(generation, last)} {plot_height + 2.0}l7 12h-14z"/>
       }
       <path class="axis" d="M0 0V{plot_height}H{plot_width}"/>
       <path class="course" d="M{points.join("L")}"/>

@@ -1,6 +1,6 @@
 import test_tabs { BrowserTab, css }
 import ../rules/club { Club }
-import ../rules/helpers { classic, club_of }
+import ../rules/helpers { classic, club_of, outcrossed, rescued }
 import ../visits { open_club }
 
 with test_tabs
@@ -9,6 +9,14 @@ fn open_gallery(club: Club) -> BrowserTab {
   tab = open_club(club)
   tab.click("Portrait gallery")
   tab
+}
+
+fn key_to_charts(tab: BrowserTab) -> Text { tab.texts(css(".gallery > p"))[1] }
+
+fn is_inside(tab: BrowserTab, part: Str, chart: Str) -> Bool {
+  (inner, outer) = (tab.bounding_box(css("{chart} {part}")), tab.bounding_box(css("{chart} svg")))
+  outer.x <= inner.x <= outer.x + outer.width - inner.width
+    and outer.y <= inner.y <= outer.y + outer.height - inner.height
 }
 
 test "a caption reads on from a percentage or a multiple, to either" {
@@ -20,4 +28,50 @@ test "a caption reads on from a percentage or a multiple, to either" {
   )
   expect captions.has("The leg was 1.7 times the stair in 1925, and 22% of the stair in 2025.")
   expect tab.texts(css(".trend .limit")) == ["40%", "50%", "3.2×", "70%", "100%"]
+}
+
+test "a breed with no outcross has none marked or mentioned" {
+  tab = open_gallery(club_of(classic, [none, none, none, none, none]))
+  expect tab.count(css(".trend")) == 5 and tab.count(css(".outcrossed")) == 0
+  expect key_to_charts(tab).ends_with("and a dashed line is an amendment.")
+}
+
+test "the outcross is marked and explained from the stop after it, as an amendment is" {
+  tab = open_gallery(rescued())
+  tab.click("2005")
+  expect key_to_charts(tab).ends_with("an amendment. The triangle marks the outcross of 1985.")
+
+  // 1985 is three quarters of the way to 2005.
+  expect tab.attribute(css(".trend:first-child .outcrossed"), "d")?.starts_with("M180") == true
+  tab.click("1985")
+  expect tab.count(css(".trend")) == 5 and tab.count(css(".outcrossed, .amended")) == 0
+  expect key_to_charts(tab).ends_with("and a dashed line is an amendment.")
+}
+
+test "both marks of one year can be seen on every chart, and so can the whole of its limit" {
+  set_time_limit(120s)
+  tab = open_gallery(rescued())
+  tab.resize(each(320, 1280), 900)
+  expect tab.texts(css(".trend .limit")) == ["40%", "50%", "3.2×", "70%", "100%"]
+  for i in 1..=5 {
+    chart = ".trend:nth-child({i})"
+    (axis, triangle) =
+      (tab.bounding_box(css("{chart} .axis")), tab.bounding_box(css("{chart} .outcrossed")))
+    dashes = tab.bounding_boxes(css("{chart} .amended"))
+    years = (dashes + [triangle]).map(
+      mark => (1925.0 + 100.0 * (mark.x + mark.width / 2.0 - axis.x) / axis.width).round()
+    )
+    expect years == [1985.0, 2005.0, 1985.0]
+    expect triangle.y >= dashes[0].y + dashes[0].height and triangle.width >= 10.0
+    expect is_inside(tab, ".outcrossed", chart) and is_inside(tab, ".limit", chart)
+  }
+}
+
+test "the first and the last outcross that there can be are clear of the years on the axis" {
+  set_time_limit(120s)
+  year = each(1945, 2005)
+  tab = open_gallery(outcrossed(club_of(classic, [none, none, none, none, none]), year))
+  expect key_to_charts(tab).ends_with("the outcross of {year}.")
+  triangle = tab.bounding_box(css(".trend:first-child .outcrossed"))
+  expect not tab.bounding_boxes(css(".trend:first-child text")).any(it => it.overlaps(triangle))
 }
