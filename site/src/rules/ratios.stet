@@ -1,21 +1,32 @@
 // How the vet writes a proportion down. It makes no difference to what she finds.
-import ./health { Ailment }
+import ./health { Ailment, Trouble, examine, proportion }
+import ./traits { Traits }
 
 // A proportion of this many percent, or more, is given as a multiple.
 const multiples_from = 150
 
 pub type Ratio = percent(Int) | multiple(hundredths: Int)
 
-// `percent` has been rounded down, which never changes its nearest tenth.
-pub fn ratio_of(ailment: Ailment, percent: Int) -> Ratio {
-  if percent < multiples_from { return :percent(percent) }
-  rounded = (percent + 5) / 10 * 10
+pub fn ratio_of(trouble: Trouble) -> Ratio {
+  usual = rounded(trouble.percent)
+  if usual != limit_of(trouble.ailment) { return usual }
 
   // "3.2 times" would be no reason for a trouble, where 3.2 times is sound.
-  :multiple(if rounded <= ailment.limit < percent { percent } else { rounded })
+  :multiple((200 * trouble.part + trouble.whole) / (2 * trouble.whole))
 }
 
-pub fn limit_of(ailment: Ailment) -> Ratio { ratio_of(ailment, ailment.limit) }
+// The figure for a dog who may or may not have this ailment.
+pub fn ratio_in(body: Traits, ailment: Ailment) -> Ratio {
+  found = examine(body).first_where(trouble => trouble.ailment == ailment)
+  if found is some(trouble) { ratio_of(trouble) } else { rounded(proportion(body, ailment)) }
+}
+
+pub fn limit_of(ailment: Ailment) -> Ratio { rounded(ailment.limit) }
+
+// `percent` has been rounded down, which never changes its nearest tenth.
+fn rounded(percent: Int) -> Ratio {
+  if percent < multiples_from { :percent(percent) } else { :multiple((percent + 5) / 10 * 10) }
+}
 
 // The space doesn't break, so a line never ends between the number and its "times".
 pub fn Ratio.text(self) -> Text {

@@ -3,10 +3,10 @@ import icons { Icon }
 import ../art/figure { Likeness, room_for }
 import ../rules/club { Club }
 import ../rules/dogs { Dog, DogId }
-import ../rules/health { Ailment, Trouble, complaint, proportion }
+import ../rules/health { Ailment, Trouble, complaint }
 import ../rules/names { name_of }
 import ../rules/portraits { Portrait, portraits }
-import ../rules/ratios { ratio_of }
+import ../rules/ratios { Ratio, ratio_in, ratio_of }
 import ../rules/standard { Amendment }
 import ../rules/studbook { Floor, Studbook, first_year, generations_per_ride, top_floor, year_of }
 import ./amending { wording }
@@ -72,7 +72,7 @@ view Plaque(portrait: Portrait, amendment: Amendment?, sire: DogId?) {
         <li class="cured">
           <Icon name={icons.heart}/>
           <strong>"Recovered from “{complaint(ailment)}”: "</strong>
-          {brief_cause(ailment, proportion(portrait.dog.body, ailment))}
+          {brief_cause(ailment, ratio_in(portrait.dog.body, ailment))}
         </li>
       }
       if not portrait.receding.is_empty() {
@@ -91,11 +91,11 @@ pub view Ailing(troubles: [Trouble]) {
   for trouble in troubles {
     <li class="ailing">
       <strong>"{complaint(trouble.ailment)}: "</strong>
-      {brief_cause(trouble.ailment, trouble.percent)}
+      {brief_cause(trouble.ailment, ratio_of(trouble))}
     </li>
   }
 }
 
-fn brief_cause(ailment: Ailment, percent: Int) -> Text {
-  "{ailment.part.label} {ratio_of(ailment, percent).against(ailment.whole.label)}"
+fn brief_cause(ailment: Ailment, ratio: Ratio) -> Text {
+  "{ailment.part.label} {ratio.against(ailment.whole.label)}"
 }

@@ -130,13 +130,13 @@ test "the plaques give large proportions as multiples, for troubles and recoveri
 test "a champion who's only just past a limit has one figure, wherever it's given" {
   tab = open_club(club_of([:level_back], [none], seed: 5))
   report: List<Text> = [
-    "The back (67.7 cm) is 3.23 times the leg (20.9 cm). Sound is at most 3.2 times.",
+    "The back (67.7 cm) is 3.24 times the leg (20.9 cm). Sound is at most 3.2 times.",
   ]
   expect tab.texts(css(".report .cause")) == report
   tab.click("Outcross")
   expect tab.texts(css(".champion .cause")) == report
   tab.click("Cancel")
   tab.click("Portrait gallery")
-  expect plaque_of(tab, "Mungo IV").has("An aching, sagging spine: back 3.23 times leg")
-  expect tab.texts(css(".trend figcaption span"))[0].ends_with("and 3.23 times in 1945.")
+  expect plaque_of(tab, "Mungo IV").has("An aching, sagging spine: back 3.24 times leg")
+  expect tab.texts(css(".trend figcaption span"))[0].ends_with("and 3.24 times in 1945.")
 }

@@ -1,9 +1,9 @@
 // A chart of each proportion that has ever troubled a champion.
 import ../art/geometry { point }
 import ../rules/generations { Generation }
-import ../rules/health { complaint }
+import ../rules/health { Ailment, complaint }
 import ../rules/hindsight { Trend, trends }
-import ../rules/ratios { limit_of, ratio_of }
+import ../rules/ratios { limit_of, ratio_in }
 import ../rules/studbook { first_year, year_of }
 
 const plot_width = 240.0
@@ -30,13 +30,13 @@ pub view Trends(history: [Generation]) {
     </p>
     <div class="trends">
       for trend in @found {
-        <Chart trend={trend} amended={@amended} outcrossed={@outcrossed}/>
+        <Chart trend={trend} history={history} amended={@amended} outcrossed={@outcrossed}/>
       }
     </div>
   }
 }
 
-view Chart(trend: Trend, amended: [Int], outcrossed: Int?) {
+view Chart(trend: Trend, history: [Generation], amended: [Int], outcrossed: Int?) {
   Trend { ailment, percents } = trend
   last = percents.size - 1
   top = 1.12 * F64(max(percents.max() else 0, ailment.limit))
@@ -46,7 +46,7 @@ view Chart(trend: Trend, amended: [Int], outcrossed: Int?) {
   <figure class="trend">
     <figcaption>
       <strong>{complaint(ailment)}</strong>
-      <span>{caption(trend)}</span>
+      <span>{caption(ailment, history)}</span>
     </figcaption>
     <svg viewBox="-38 -4 {plot_width + 44.0} {plot_height + 20.0}" aria-hidden="true">
       if ailment.side == :at_least {
@@ -70,10 +70,10 @@ view Chart(trend: Trend, amended: [Int], outcrossed: Int?) {
   </figure>
 }
 
-fn caption(trend: Trend) -> Text {
-  Trend { ailment, percents } = trend
-  last = percents.size - 1
-  (before, after) = (ratio_of(ailment, percents[0]), ratio_of(ailment, percents[last]))
+fn caption(ailment: Ailment, history: [Generation]) -> Text {
+  last = history.size - 1
+  before = ratio_in(history[0].champion().body, ailment)
+  after = ratio_in(history[last].champion().body, ailment)
   whole = "the {ailment.whole.label}"
 
   // The second figure can only do without its words if it's of the same kind as the first.

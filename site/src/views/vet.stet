@@ -8,7 +8,7 @@ import ../rules/ratios { limit_of, ratio_of }
 pub fn cause(trouble: Trouble) -> Text {
   ailment = trouble.ailment
   side = if ailment.side == :at_least { "at least" } else { "at most" }
-  comparison = ratio_of(ailment, trouble.percent).against("the {ailment.whole.label}")
+  comparison = ratio_of(trouble).against("the {ailment.whole.label}")
   "The {ailment.part.label} ({centimeters(trouble.part)}) is {comparison} "
     + "({centimeters(trouble.whole)}). Sound is {side} {limit_of(ailment).text()}."
 }

@@ -102,7 +102,7 @@ test "the neck's limit is a multiple too" with test_tabs {
 test "a back that's only just too long isn't said to be as long as a sound one" with test_tabs {
   tab = open_club(club_of(classic, [none]))
   expect report_on(tab, "Gertie IV")
-    .has("The back (62.4 cm) is 3.21 times the leg (19.4 cm). Sound is at most 3.2 times.")
+    .has("The back (62.4 cm) is 3.22 times the leg (19.4 cm). Sound is at most 3.2 times.")
 }
 
 // Unlike `texts`, `screen` keeps the spaces that don't break.
