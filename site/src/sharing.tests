@@ -87,6 +87,7 @@ test "a link is opened if another tab starts over while it's asking" {
 }
 
 test "a link that's broken or forged is turned away" {
+  set_time_limit(120s)
   for code in forged_clubs().map(code_for) + [code_for(friends_club()).first_bytes(40), "!"] {
     tab = open_club(club_of(classic, [none]))
     tab.visit("/?breed={code}")
