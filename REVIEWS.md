@@ -61,3 +61,72 @@ Neither loses any data.
   presence and a low stance that's reworded to legs in proportion in 1985, all 24 dogs get 0.0 for it
   in 2005 and 2025. With seed 28 and the classic standard, Dot IV of 1945 is sound with a back 3.205
   times her leg. I didn't try a killed browser, or a page from before there were outcrosses.
+
+## 2027-01-09, of 3d1bffa
+
+A second look at the same code, where the review above didn't look. Its two bugs haven't been fixed.
+
+### What I tried
+
+All of this was on the built page, in Chromium, with phones and contrast themes emulated.
+
+- 80 drawn centuries, half at 390 wide and half at 1280, checked by a separate script: 5,466
+  pedigrees against the shows' results, some through the farm to 1925, and 4,066 counts of founders;
+  4,114 of the vet's findings against their calipers, for dogs from first to last; 1,170 portraits
+  against their frames; and 268 charts against the plaques and the player's decisions. All agreed,
+  and nothing was cut off.
+- Storage that's blocked or cleared, Back to a page that another tab has overtaken, a frozen tab, a
+  reload in the middle of a ride, a killed browser, and a page from before outcrosses.
+- Double clicks and double taps that close a dialog or return to the present. None started a ride,
+  even where the second half fell on "Ride up".
+- A century by keyboard alone, a name typed through an input method, a phone on its side, larger
+  text, reduced motion, contrast themes, and a processor slowed six times.
+
+### Bugs
+
+Both are in how the page looks. I found no wrong answer, panic or new way to lose data.
+
+**1. In a high-contrast theme, the charts can hardly be seen, and the pedigree loses its shading.**
+- Input: turn on a dark contrast theme, or emulate `forced-colors: active` with a dark color scheme.
+  With the classic standard, reword a shorter nose to room to breathe in 1985, and ride to 2005. Look
+  at the ring, the stud book and the foot of the gallery.
+- Right: the lines, the shading and the names can be seen, since the page's own words tell the player
+  to read them, and people choose these themes because they need the contrast.
+- Seen: each chart's line is dark green on black, at a contrast of 1.5 to 1, and its "shaded side" is
+  all but black. In a light theme as well as a dark one:
+  - the stud book says "A dog that appears more than once is shaded", and none is, though Olive XIII
+    appears four times in Clover XIV's pedigree;
+  - the elevator's doors are clear, so the passing champions are drawn on top of the dog of 2005.
+
+  In the light one, the chosen dog's name also vanishes from the lineup.
+
+**2. On a small phone, or with larger text, the rooms' tabs are cut off.**
+- Input: open any club in a window 320 wide. Or set the browser's text size to 20 pixels, in a window
+  360 or 390 wide.
+- Right: "Show ring", "Stud book" and "Portrait gallery" can each be read, if need be by scrolling.
+  They're the only way between the rooms.
+- Seen: "how ring" and "Portrait galler" at 320 wide, and "ow ring" at 360 with the larger text. The
+  row scrolls to the right, but nothing brings back the start of "Show ring". With text of 24 pixels
+  at 360 wide, little but "ring" is left, and "Play fetch" is cut to "Play". They can still be pressed.
+
+### For the owner to decide
+
+- **"Longer" and "shorter" mean for the dog's size, and nothing says so.** The vet's centimeters and
+  the portraits are true lengths, so they can contradict the words beside them.
+  - With a long, easy stride and a size to suit the lap, "Since 1965" says "Longer legs", while the
+    champion's leg has gone from 32.9 cm to 25.5 cm.
+  - With a level back and a size to suit the lap, Hector X's plaque of 1985 begins "Much longer back".
+    His body is painted a quarter shorter than that of 1925, under "All are painted to the same scale".
+  - With a proud carriage alone, the judges say "Pride is the distance from the collar to the chin".
+    In 1965, Philippa VII is 5th with a neck of 39.8 cm, and Nell VII is 16th with one of 41.8 cm.
+- **The limit on ties bites hardest with one clause.** With a shorter nose alone, 23 of the 24 dogs
+  share first place in 1965, and all 24 do in 1985. So from then on birth order picks the champion,
+  under the words "Shorter than what? Than the dog beside it, every year, forever."
+- **Withdrawing an amendment by keyboard sends the focus to the top of the ring.** With the classic
+  standard in 1985, it's 33 presses of Tab back to "Amend a clause".
+- **A killed browser loses a ride without a word,** as README.md says. A ride was lost when the
+  browser was killed 10 seconds after it, and kept at 70 seconds. The club came back at the stop before.
+- **The limit on a page from before outcrosses may be milder than README.md says.** I built 99bd5b4
+  with today's Stet, and left it open while today's page outcrossed and rode on. The old tab showed
+  the wrong dogs, but when it rode on it said "Your changes couldn't be saved on this device", and the
+  outcross stayed on record. A page that was built at the time may not do that.
