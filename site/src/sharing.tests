@@ -1,5 +1,5 @@
 import test_tabs { BrowserTab, css, open_tab, wait }
-import ./rules/helpers { classic, club_of, forged_clubs, welcomed }
+import ./rules/helpers { classic, club_of, forged_clubs, outcrossed, welcomed }
 import ./visits { current_year, open_club, recorded, ride_to }
 
 with test_tabs
@@ -154,4 +154,26 @@ test "a link is turned away with a second outcross, one in 1925, or a sire who w
   tab = open_tab("/?breed={codec.base64_url(altered)}")
   expect tab.has_text(css(".toasts"), "That link doesn't lead to a breed.")
   expect tab.texts(css("h1")) == ["The Breed Standard"]
+}
+
+test "a farm dog's pedigree makes way when another tab opens the breed without its outcross" {
+  uncrossed = club_of(classic, [none, none, none, none])
+  tab = open_club(outcrossed(uncrossed, 1985, sire: 2))
+  tab.click("Stud book")
+  tab.type("Year of the show", "1987")
+  tab.click(css(".results button", text: "Rufus XI"))
+  tab.click(css("[aria-label=Parents] li:first-child button"))
+  expect tab.is_visible("The pedigree of Shep X") and tab.screen().contains("farm blood")
+
+  open_tab("/?breed={code_for(uncrossed)}").click("Open it")
+  for words in ["Something went wrong", "Shep X", "farm blood"] {
+    expect not tab.screen().contains(words)
+  }
+
+  [dog, sire, ..] = tab.texts(css(".pedigree .name")) else panic("no pedigree")
+  expect tab.is_visible("The pedigree of {dog}")
+  expect tab.texts(css(".results [aria-current=true]")) == [dog]
+  tab.click(css("[aria-label=Parents] li:first-child button"))
+  expect tab.is_visible("The pedigree of {sire}")
+  expect tab.texts(css("[aria-label='The dog'] .name")) == [sire]
 }
