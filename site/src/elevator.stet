@@ -1,7 +1,7 @@
 // Which floor the player is on, and the ride from one to the next.
 import ./rules/club { Club }
 import ./rules/dogs { Dog }
-import ./rules/studbook { Floor, generations_per_ride }
+import ./rules/studbook { Floor, Studbook, generations_per_ride }
 import ./state
 
 // These match the animations in elevator.css.
@@ -15,6 +15,13 @@ pub data Journey { champions: List<Dog>, passing: Size = 0, doors: Doors = :clos
 
 pub var journey: Journey? = none
 var is_hurried = false
+
+// The champion at the window, unless another tab has taken it off the record during the ride.
+pub live in_view: Dog? = if @journey is some(ride) and is_on_record(ride, state.book) {
+  ride.champions[ride.passing]
+} else {
+  none
+}
 
 // An earlier floor that the player has gone back to look at.
 var revisited: Floor? = none
@@ -57,11 +64,19 @@ pub action ascend(arriving: Club) {
 
 fn pass_the_years(champions: [Dog]) {
   for passing in 0..champions.size {
-    if @is_hurried { break }
+    if @is_hurried or @in_view is none { break }
     @journey = Journey { champions, passing, doors: :shut }
     await sleep(generation_time)
   }
 
   @journey = Journey { champions, passing: champions.size - 1, doors: :opening }
   await sleep(door_time)
+}
+
+fn is_on_record(ride: Journey, recorded: Studbook?) -> Bool {
+  champion = ride.champions[ride.passing]
+
+  // A new club isn't recorded until the doors have shut on its first ride.
+  book = recorded else return ride.doors == :closing and champion.id.generation == 0
+  book.generations.get(champion.id.generation)?.champion() == champion
 }

@@ -3,7 +3,7 @@ import json { Json }
 import ./dogs { Entry }
 import ./phrases { Topic }
 import ./standard { Amendment, Standard }
-import ./studbook { Studbook, follows, in_force_after, top_floor }
+import ./studbook { Floor, Studbook, follows, in_force_after, top_floor }
 
 pub const max_name_length = 30
 
@@ -114,6 +114,13 @@ pub fn Club.after_ride(self, amendment: Amendment?, outcross: Entry? = none) -> 
   }
 
   Club { ..self, rides: @rides + [Ride { amendment, outcross }] }
+}
+
+// The club as it was on reaching a floor, which settles every dog that can be seen from there.
+pub fn Club.as_of(self, floor: Floor) -> Club {
+  require floor <= @rides.size
+
+  Club { ..self, rides: @rides[..floor].list() }
 }
 
 // The same club, had its founder never changed a word.

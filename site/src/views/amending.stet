@@ -93,6 +93,7 @@ pub view Onward(club: Club, book: Studbook, floor: Floor, on.finish) {
   }
   if @is_outcrossing
       and floor == book.floor
+      and book.may_outcross()
       and in_force_after(book.standard(), state.proposal) is some(coming) {
     <Farmyard
       seed={club.seed}

@@ -84,7 +84,8 @@ view Stop(club: Club, book: Studbook, floor: Floor, edit room: Room) {
         if floor > 0 { <News book={book} floor={floor}/> }
       </div>
     </div>
-    :records => <Records book={book} start={@dog.id}/>
+    // If another tab rewrites this floor's past, the dog that was being looked up may be gone.
+    :records => <Records key={club.as_of(floor)} book={book} start={@dog.id}/>
     :gallery => <Gallery club={club} book={book} floor={floor}/>
   }
 }

@@ -8,7 +8,7 @@ import ../rules/studbook { Floor, generations_per_ride, top_floor, year_at, year
 pub view Ride(journey: Journey) {
   live room = journey.champions.map(room_for).max()
 
-  champion = journey.champions[journey.passing]
+  generation = journey.champions[journey.passing].id.generation
 
   <dialog.AlertDialog
     class="elevator doors-{journey.doors.name}"
@@ -18,9 +18,11 @@ pub view Ride(journey: Journey) {
     <div class="door left"></div>
     <div class="door right"></div>
     <div class="fittings">
-      <Dial generation={champion.id.generation}/>
-      <div class="porthole"><Likeness dog={champion} room={@room}/></div>
-      <p class="passing">"Champion of " <strong>{year_of(champion.id.generation)}</strong></p>
+      <Dial generation={generation}/>
+      if elevator.in_view is some(champion) {
+        <div class="porthole"><Likeness dog={champion} room={@room}/></div>
+        <p class="passing">"Champion of " <strong>{year_of(generation)}</strong></p>
+      }
       <button class="ghost" on.click={elevator.hurry()}>"Skip ahead"</button>
     </div>
   </dialog.AlertDialog>
