@@ -14,6 +14,10 @@ const repented: List<Amendment?> = [
   none, none, :reword(:shorter_nose, :easy_breath), :reword(:level_back, :sound_gait), none,
 ]
 
+fn lap_dogs() -> Club {
+  club_of([:lap_sized], [none, :add(:merry_tail), none, none, none])
+}
+
 test "the century ends with a verdict, and the dog that an amendment prevented" {
   tab = open_club(club_of(classic, repented))
   tab.click("See how the century turned out")
@@ -92,6 +96,14 @@ test "the finale gives large proportions as multiples" {
   plaques = tab.texts(css(".finale .plaque"))
   expect plaques[2].contains("skin fold 3 times muzzle")
   expect plaques[2].contains("back 17.6 times leg") and plaques[3].contains("back 4.6 times leg")
+}
+
+test "on a tablet, the dog that you might have got is painted no larger than the one that you got" {
+  tab = open_club(lap_dogs())
+  tab.click("Portrait gallery")
+  tab.resize(768, 900)
+  [_, got, supposed] = tab.bounding_boxes(css(".exhibits .likeness")) else panic("not three")
+  expect supposed.width.is_near(got.width, 0.5)
 }
 
 test "four portraits are hung at one size, in a window of any width" {
