@@ -67,18 +67,31 @@
 
   h2 { font-size: clamp(1.9rem, 4vw, 2.8rem); color: #f3d992; }
   h3 { margin: 0 0 12px; font: 700 1.25rem var(--serif); text-align: center; color: var(--paper); }
-  .exhibits { display: flex; flex-wrap: wrap; justify-content: center; gap: 34px; }
-  .exhibits > div { flex: 1 1 270px; max-width: 450px; }
   .plaque { padding-top: 4px; text-align: center; }
 }
 
-/* Three and one would be hung at different scales, so four go in one row or in two. */
+/* Every exhibit has the same width, so one that's alone in its row is still to the same scale. */
+.exhibits {
+  --across: 1;
+  --gap: 34px;
+  display: flex;
+  flex-wrap: wrap;
+  justify-content: center;
+  gap: var(--gap);
+
+  > div { width: min(450px, (100% + var(--gap)) / var(--across) - var(--gap)); }
+}
+
 @media (min-width: 700px) {
-  .finale .exhibits.four { display: grid; grid-template-columns: repeat(2, minmax(0, 450px)); }
+  .exhibits { --across: 2; }
+}
+
+@media (min-width: 1000px) {
+  .exhibits.of-3 { --across: 3; }
 }
 
 @media (min-width: 1200px) {
-  .finale .exhibits.four { grid-template-columns: repeat(4, minmax(0, 1fr)); gap: 26px; }
+  .exhibits.of-4 { --across: 4; --gap: 26px; }
 }
 
 .trends { display: flex; flex-wrap: wrap; justify-content: center; gap: 18px; }

@@ -36,7 +36,7 @@ pub view Finale(club: Club, book: Studbook) {
       "In {year_at(top_floor)}, the vet passes {sound_count(book.at(top_floor))} of the "
       "{dogs_per_generation} dogs as sound."
     </p>
-    <div class="exhibits" class.four={@hung.size == 4}>
+    <div class="exhibits of-{@hung.size}">
       for exhibit in @hung {
         troubles = examine(exhibit.dog.body)
         <div>
