@@ -4,7 +4,9 @@ import ./rules/anatomy { measure }
 import ./rules/dogs { Dog }
 import ./rules/helpers { book_for, classic, club_of }
 import ./rules/names { name_of }
+import ./rules/phrases { Phrase, mark }
 import ./rules/studbook { Studbook }
+import ./rules/traits { ordinary }
 import ./visits { open_club }
 
 with test_tabs
@@ -55,4 +57,37 @@ test "they don't say so of legs in proportion" {
   expect tab.is_visible(
     "The judges allow for a dog's size, but go by true lengths for “legs in proportion”."
   )
+}
+
+// Whether two dogs who differ only in size can get different marks.
+fn does_size_tell(phrase: Phrase) -> Bool {
+  [ordinary(), ordinary().changing(:muzzle, 100)].any(body => {
+    mark(phrase, body.changing(:size, 0)) != mark(phrase, body.changing(:size, 1000))
+  })
+}
+
+test "the standard makes an exception of just those clauses whose marks depend on size" {
+  phrase = each(Phrase.all)
+  other: Phrase = if phrase == :long_stride { :proud_carriage } else { :long_stride }
+  tab = open_club(club_of([other], [none, :add(phrase)]))
+  [line] = tab.texts(css(".scorecard p", showing: "allow for a dog's size")) else {
+    panic("nothing is said about size")
+  }
+
+  expect line.contains(phrase.words) == does_size_tell(phrase) and not line.contains(other.words)
+
+  // In 1945 the clause hadn't been written.
+  tab.click("1945")
+  expect tab.is_visible("The judges allow for a dog's size.")
+}
+
+test "the news and the gallery say so at every stop, whether the breed shrinks or grows" {
+  tab = open_club(club_of([each(:lap_sized, :imposing), :long_stride], List.filled(5, none)))
+  for year in [1945, 1965, 1985, 2005, 2025] {
+    tab.click("{year}")
+    tab.click("Show ring")
+    expect tab.has_text(css(".news"), "Size is allowed for")
+    tab.click("Portrait gallery")
+    expect tab.has_text(css(".gallery"), "The exaggerations allow for size")
+  }
 }
