@@ -91,3 +91,12 @@ test "the news and the gallery say so at every stop, whether the breed shrinks o
     expect tab.has_text(css(".gallery"), "The exaggerations allow for size")
   }
 }
+
+test "a standard with both kinds of exception names each under its own" {
+  clauses: List<Phrase> = [:lap_sized, :legs_in_proportion, :merry_tail]
+  tab = open_club(club_of(clauses, [none, :add(:sound_gait), :add(:no_excess)]))
+  expect tab.is_visible(
+    "The judges allow for a dog's size, but go by true lengths for “legs in proportion” and “a sound "
+      + "way of going”, and mark the size itself for “a size to suit the lap” and “nothing to excess”."
+  )
+}

@@ -1,8 +1,8 @@
 // The phrases that a standard can be made of, and what the judges take each one to mean.
 import json { Json }
-import ./anatomy { measure }
+import ./anatomy { Part, measure }
 import ./health { Ailment, Function, overshoot, proportion }
-import ./traits { Trait, Traits }
+import ./traits { Level, Trait, Traits }
 
 pub table Topic | label: Str {
   head          | "Head"
@@ -69,6 +69,15 @@ pub table reading(phrase: Phrase) -> Str {
   :easy_breath        => "Each of the vet's limits for breathing, with a fifth to spare."
   :sound_gait         => "Each of the vet's limits for walking, with a fifth to spare."
   :no_excess          => "Whatever a farmer would recognize as a dog."
+}
+
+// What the judges make of a dog's size under a phrase.
+pub type Sizing = allowed_for | true_lengths | marked
+
+pub table sizing(phrase: Phrase) -> Sizing {
+  :legs_in_proportion or :easy_breath or :sound_gait => :true_lengths
+  :lap_sized or :imposing or :no_excess => :marked
+  _                                     => :allowed_for
 }
 
 pub const full_marks = 1000
@@ -142,6 +151,21 @@ pub proof fn judges_see_only_what_is_written(phrase: Phrase, one: Traits, other:
   }
 
   claim mark(phrase, one) == mark(phrase, other)
+}
+
+// Where the judges say that they allow for size, a dog would get the same marks at any other.
+pub proof fn size_is_allowed_for(phrase: Phrase, body: Traits, size: Level) {
+  require sizing(phrase) == :allowed_for
+  claim mark(phrase, body.changing(:size, size)) == mark(phrase, body)
+}
+
+// Where they say that they go by true lengths, two dogs who measure the same get the same marks.
+pub proof fn true_lengths_decide(phrase: Phrase, one: Traits, other: Traits) {
+  require sizing(phrase) == :true_lengths
+  require every part: Part { measure(one, part) == measure(other, part) }
+  claim mark(phrase, one) == mark(phrase, other)
+
+  prove every ailment: Ailment { proportion(one, ailment) == proportion(other, ailment) }
 }
 
 fn most(body: Traits, trait: Trait) -> Int { body.level(trait) }

@@ -23,7 +23,8 @@ pub view Gallery(club: Club, book: Studbook, floor: Floor) {
     if floor == top_floor { <Finale club={club} book={book}/> }
     <h2>"A champion for every decade"</h2>
     <p>
-      "All are painted to the same scale, and compared with the foundation stock of {first_year}."
+      "All are painted to the same scale, and compared with the foundation stock of {first_year}. "
+      "The exaggerations allow for size: a part that's “much longer” for the dog may still measure less."
     </p>
     <ol>
       for portrait in @hung key portrait.dog.id {

@@ -15,6 +15,9 @@ pub view News(book: Studbook, floor: Floor) {
     <h2 id="news">"Since {year_at(floor - 1)}"</h2>
     if legacy_at(book, floor) is some(legacy) { <p class="legacy">{headline(legacy)}</p> }
     if @found.is_empty() { <p class="hint">"The breed has hardly changed."</p> }
+    <p class="hint">
+      "Size is allowed for: a part that's “longer” is longer for the dog, and may still measure less."
+    </p>
     <ul>
       for change in @found {
         <li class={tone(change.reason)}>
