@@ -47,7 +47,7 @@ class Tab {
     const expression = `(${code})(...${JSON.stringify(args)})`;
     const { result, exceptionDetails } =
       await this.send("Runtime.evaluate", { expression, awaitPromise: true, returnByValue: true });
-    if (exceptionDetails) throw new Error(result.description);
+    if (exceptionDetails) throw new Error(exceptionDetails.exception.description);
     return result.value;
   }
 
@@ -63,7 +63,10 @@ class Tab {
   settle() {
     return this.run(async () => {
       await new Promise((resolve) => requestAnimationFrame(() => requestAnimationFrame(resolve)));
-      for (const animation of document.getAnimations()) animation.finish();
+      for (const animation of document.getAnimations()) {
+        if (animation.effect.getTiming().iterations === Infinity) animation.cancel();
+        else animation.finish();
+      }
     });
   }
 

@@ -1,4 +1,4 @@
-// Whether something can be seen, which is judged by how the picture changes when it's taken away.
+// Whether something can be seen, going by the pixels on the screen.
 import { inflateSync } from "node:zlib";
 
 const linear = Array.from({ length: 256 }, (_, level) =>
@@ -27,24 +27,28 @@ async function picture(tab) {
   };
 }
 
-// Gives each box the contrasts, least first, between its pixels before and after `change`. That
-// runs in the page, and is called a second time to undo itself.
+function ratio(one, other) { return (Math.max(one, other) + 0.05) / (Math.min(one, other) + 0.05); }
+
+// What `measure` gives for each pixel of a box, least first.
+function sample({ left, top, right, bottom }, measure) {
+  const values = [];
+  for (let y = Math.floor(top); y < bottom; y++) {
+    for (let x = Math.floor(left); x < right; x++) values.push(measure(x, y));
+  }
+
+  return Float32Array.from(values).sort();
+}
+
+// How much `change` alters each box: its most altered pixel, and the least of the most altered
+// quarter. `change` runs in the page, and is called a second time to undo itself.
 async function contrasts(tab, boxes, change, ...args) {
   const before = await picture(tab);
   await tab.run(change, ...args);
   const after = await picture(tab);
   await tab.run(change, ...args);
-  return boxes.map(({ name, left, top, right, bottom }) => {
-    const ratios = [];
-    for (let y = Math.floor(top); y < bottom; y++) {
-      for (let x = Math.floor(left); x < right; x++) {
-        const [one, other] = [before(x, y) + 0.05, after(x, y) + 0.05];
-        ratios.push(Math.max(one / other, other / one));
-      }
-    }
-
-    const sorted = Float32Array.from(ratios).sort();
-    return { name, most: sorted.at(-1), over: (share) => sorted[Math.floor(sorted.length * (1 - share))] };
+  return boxes.map((box) => {
+    const ratios = sample(box, (x, y) => ratio(before(x, y), after(x, y)));
+    return { name: box.name, most: ratios.at(-1), broadly: ratios[Math.floor(0.75 * ratios.length)] };
   });
 }
 
@@ -80,13 +84,26 @@ export async function words(tab, selector) {
     return found;
   }, selector);
   if (lines.length === 0) throw new Error(`there are no words in ${selector}`);
-  return contrasts(tab, lines, toggleStyle,
-    "* { -webkit-text-fill-color: transparent !important } text { fill: none !important }");
+
+  // A theme won't let text be made clear. So this looks along the middle of the line, where there's
+  // nothing but the letters and what's behind them.
+  const luminance = await picture(tab);
+  return lines.map(({ name, left, right, top, bottom, height }) => {
+    const middle = { left: left + 1, right: right - 1, top: top + height / 4, bottom: bottom - height / 4 };
+    const pixels = sample(middle, luminance);
+    return { name, most: ratio(pixels[0], pixels.at(-1)) };
+  });
 }
 
 // Each of these elements, against what's behind it.
 export async function marks(tab, selector) {
   return contrasts(tab, await boxesOf(tab, selector), toggleStyle, `${selector} { opacity: 0 !important }`);
+}
+
+// The outline of each of these elements, likewise.
+export async function outlines(tab, selector) {
+  const boxes = (await boxesOf(tab, selector)).map((it) => ({ ...it, top: it.top - 6 }));
+  return contrasts(tab, boxes, toggleStyle, `${selector} { outline: none !important }`);
 }
 
 // Each of these elements, against the way that it would look without this attribute.
