@@ -13,5 +13,6 @@
 @import "./styles/news.css";
 @import "./styles/records.css";
 @import "./styles/gallery.css";
+@import "./styles/contrast.css";
 
 @palette { color: #1f5443; gray: warm }
