@@ -37,24 +37,38 @@ function cutOff(selector) {
   return controls.filter((it) => !isWhole(it)).map((it) => it.textContent);
 }
 
-await inChromium(async (tab, expect) => {
-  for (const [width, text] of [[320, 16], [360, 20], [390, 20], [360, 24], [320, 24]]) {
-    async function expectWhole(selector) {
-      for (const words of await tab.run(cutOff, selector)) {
-        expect(false, `${width} wide, with text of ${text}: “${words}” is cut off`);
-      }
-    }
+// The lineup shortens a long name on purpose, and the ring gives it in full.
+const controls = "button:not(.lineup *), [role=tab]";
 
-    await tab.setDevice({ width, height: 740, text });
-    await tab.open({ club: clubOf(classic, [{}, {}, {}]) });
-    const size = await tab.run(() => getComputedStyle(document.documentElement).fontSize);
-    expect(size === `${text}px`, `the text is ${size}`);
-    await expectWhole("[role=tab], .segmented button");
-    for (const words of ["Stud book", "Portrait gallery", "Show ring", "Try the stairs", "Play fetch", "Stand"]) {
-      await tab.click(words);
-      const chosen = await tab.run(() =>
-        [...document.querySelectorAll("[aria-selected=true], [aria-pressed=true]")].map((it) => it.textContent));
-      expect(chosen.includes(words), `${width} wide, with text of ${text}: “${words}” can't be pressed`);
+await inChromium(async (tab, expect) => {
+  for (const width of [320, 360, 390, 620]) {
+    for (const text of [16, 20, 24]) {
+      const device = `${width} wide, with text of ${text}`;
+
+      async function expectWhole() {
+        for (const words of await tab.run(cutOff, controls)) expect(false, `${device}: “${words}” is cut off`);
+      }
+
+      await tab.setDevice({ width, height: 740, text });
+      await tab.open({});
+      const size = await tab.run(() => getComputedStyle(document.documentElement).fontSize);
+      expect(size === `${text}px`, `${device}: the text is ${size}`);
+      await expectWhole();
+
+      await tab.open({ club: clubOf(classic, [{}, {}, {}]) });
+      for (const words of ["Amend a clause", "Outcross", "New breed"]) {
+        await tab.click(words);
+        await expectWhole();
+        await tab.click("Cancel");
+      }
+
+      for (const words of ["Try the stairs", "Play fetch", "Stand", "Stud book", "Portrait gallery", "Show ring"]) {
+        await tab.click(words);
+        await expectWhole();
+        const chosen = await tab.run(() =>
+          [...document.querySelectorAll("[aria-selected=true], [aria-pressed=true]")].map((it) => it.textContent));
+        expect(chosen.includes(words), `${device}: “${words}” can't be pressed`);
+      }
     }
   }
 });
