@@ -122,5 +122,4 @@
 
 @media (max-width: 600px) {
   .gallery { padding: 20px 16px; }
-  .landing [role="tablist"] { justify-content: center; gap: 20px; }
 }

@@ -27,10 +27,14 @@
 }
 
 .landing {
-  [role="tablist"] { gap: 26px; margin: 0 0 12px; border-color: #dcb86455; box-shadow: none; }
+  [role="tablist"] { flex-wrap: wrap; gap: 0 26px; margin: 0 0 12px; border-color: #dcb86455; box-shadow: none; }
   [role="tab"] { height: 36px; margin: 0; padding: 0 2px; font: 600 1.1rem var(--serif); color: #cfd2bd; background: none; }
   [role="tab"]:hover { color: var(--paper); }
   [role="tab"][aria-selected="true"] { border-color: var(--brass); color: var(--brass); box-shadow: inset 0 -2px var(--brass); }
   :is([role="tab"], [role="tabpanel"]):focus-visible { outline: 2px solid var(--paper); }
   [role="tabpanel"] { margin: 0; padding: 0; }
+}
+
+@media (max-width: 600px) {
+  .landing [role="tablist"] { justify-content: center; column-gap: 20px; }
 }

@@ -6,7 +6,7 @@
   hgroup { display: flex; flex-wrap: wrap; align-items: baseline; gap: 0 12px; }
   h2 { font-size: 1.55rem; outline: none; }
 
-  .segmented { background: #e2d3ab; }
+  .segmented { flex-wrap: wrap; max-width: 100%; background: #e2d3ab; }
   .segmented button { font-weight: 600; color: var(--ink); }
   .segmented [aria-pressed="true"] { color: var(--paper); background: #1f5443; }
 }

@@ -43,11 +43,14 @@
 }
 
 button.phrase {
-  height: 34px;
+  max-width: 100%;
+  height: auto;
+  min-height: 34px;
   padding: 0 13px;
   border: 1px solid #c5b48a;
   border-radius: 17px;
   font: 1rem var(--serif);
+  white-space: normal;
   color: var(--ink);
   background: var(--paper);
 
