@@ -8,7 +8,8 @@ const amendment = { reword: ["shorter_nose", "easy_breath"] };
 const repented = clubOf(classic, [{}, {}, {}, { amendment }]);
 
 // These dogs are the darkest that there can be, and they have troubles and farm blood.
-const crossbred = clubOf(["rich_color", "shorter_nose"], [{}, {}, {}, {}, { amendment, outcross: 2 }]);
+const crossbred =
+  clubOf(["rich_color", "shorter_nose"], [{}, {}, {}, {}, { amendment, outcross: 2 }]);
 
 // A shade has to cover a good part of its box, and not just the edge.
 const broadly = (it) => it.broadly;
@@ -18,7 +19,8 @@ await inChromium(async (tab, expect) => {
 
   function expectAll(found, least, measure = (it) => it.most) {
     for (const it of found) {
-      expect(measure(it) >= least, `${theme}: ${it.name} has a contrast of ${measure(it).toFixed(1)}`);
+      const contrast = measure(it);
+      expect(contrast >= least, `${theme}: ${it.name} has a contrast of ${contrast.toFixed(1)}`);
     }
   }
 
@@ -50,7 +52,7 @@ await inChromium(async (tab, expect) => {
   async function visitTheTicketsClub() {
     await tab.open({ club: repented });
     const chosen = await words(tab, "[aria-selected=true], .lineup [aria-pressed=true] .name");
-    expect(chosen.map((it) => it.name).join() === "Show ring,Clover XIV", "the wrong words were found");
+    expect(chosen.map((it) => it.name).join() === "Show ring,Clover XIV", "wrong words chosen");
     expectAll(chosen, 4.5);
 
     await tab.click("Stud book");
@@ -73,7 +75,8 @@ await inChromium(async (tab, expect) => {
     await tab.click("Show ring");
     await tab.run(() => {
       const start = window.setTimeout;
-      window.setTimeout = (work, time) => start(() => document.querySelector(".doors-shut") || work(), time);
+      window.setTimeout = (work, time) =>
+        start(() => document.querySelector(".doors-shut") || work(), time);
     });
     await tab.click("Ride up to 2025");
     await tab.waitFor(".doors-shut");

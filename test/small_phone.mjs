@@ -13,7 +13,8 @@ function cutOff(selector) {
       const edge = box.getBoundingClientRect().left + box.clientLeft;
       const scrolls = overflow === "auto" || overflow === "scroll";
       const start = scrolls ? edge - box.scrollLeft : edge;
-      if (left < start - 1 || right > start + (scrolls ? box.scrollWidth : box.clientWidth) + 1) return false;
+      const end = start + (scrolls ? box.scrollWidth : box.clientWidth);
+      if (left < start - 1 || right > end + 1) return false;
       if (scrolls) [left, right] = [edge, edge + box.clientWidth];
     }
 
@@ -23,8 +24,8 @@ function cutOff(selector) {
   function isWhole(control) {
     const walker = document.createTreeWalker(control, NodeFilter.SHOW_TEXT), range = new Range();
     while (walker.nextNode()) {
-      const parent = walker.currentNode.parentElement;
-      if (!walker.currentNode.data.trim() || !parent.checkVisibility() || parent.closest(".sr-only")) continue;
+      const { data, parentElement: parent } = walker.currentNode;
+      if (!data.trim() || !parent.checkVisibility() || parent.closest(".sr-only")) continue;
       range.selectNode(walker.currentNode);
       if (!canBeSeen(range, parent)) return false;
     }
@@ -37,6 +38,9 @@ function cutOff(selector) {
   return controls.filter((it) => !isWhole(it)).map((it) => it.textContent);
 }
 
+const courses = ["Try the stairs", "Play fetch", "Stand"];
+const rooms = ["Stud book", "Portrait gallery", "Show ring"];
+
 // The lineup shortens a long name on purpose, and the ring gives it in full.
 const controls = "button:not(.lineup *), [role=tab]";
 
@@ -46,7 +50,9 @@ await inChromium(async (tab, expect) => {
       const device = `${width} wide, with text of ${text}`;
 
       async function expectWhole() {
-        for (const words of await tab.run(cutOff, controls)) expect(false, `${device}: “${words}” is cut off`);
+        for (const words of await tab.run(cutOff, controls)) {
+          expect(false, `${device}: “${words}” is cut off`);
+        }
       }
 
       await tab.setDevice({ width, height: 740, text });
@@ -62,11 +68,12 @@ await inChromium(async (tab, expect) => {
         await tab.click("Cancel");
       }
 
-      for (const words of ["Try the stairs", "Play fetch", "Stand", "Stud book", "Portrait gallery", "Show ring"]) {
+      for (const words of [...courses, ...rooms]) {
         await tab.click(words);
         await expectWhole();
         const chosen = await tab.run(() =>
-          [...document.querySelectorAll("[aria-selected=true], [aria-pressed=true]")].map((it) => it.textContent));
+          [...document.querySelectorAll("[aria-selected=true], [aria-pressed=true]")]
+            .map((it) => it.textContent));
         expect(chosen.includes(words), `${device}: “${words}” can't be pressed`);
       }
     }

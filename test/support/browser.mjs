@@ -53,7 +53,8 @@ class Tab {
 
   async waitFor(selector) {
     for (let tries = 0; tries < 1000; tries++) {
-      if (await this.run((it) => document.querySelector(it) !== null, selector)) return this.settle();
+      const isThere = await this.run((it) => document.querySelector(it) !== null, selector);
+      if (isThere) return this.settle();
       await new Promise((resolve) => setTimeout(resolve, 30));
     }
     throw new Error(`${selector} never appeared`);

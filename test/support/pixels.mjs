@@ -23,7 +23,8 @@ async function picture(tab) {
 
   return (x, y) => {
     const at = y * stride + 1 + x * channels;
-    return 0.2126 * linear[bytes[at]] + 0.7152 * linear[bytes[at + 1]] + 0.0722 * linear[bytes[at + 2]];
+    const [red, green, blue] = [linear[bytes[at]], linear[bytes[at + 1]], linear[bytes[at + 2]]];
+    return 0.2126 * red + 0.7152 * green + 0.0722 * blue;
   };
 }
 
@@ -48,7 +49,8 @@ async function contrasts(tab, boxes, change, ...args) {
   await tab.run(change, ...args);
   return boxes.map((box) => {
     const ratios = sample(box, (x, y) => ratio(before(x, y), after(x, y)));
-    return { name: box.name, most: ratios.at(-1), broadly: ratios[Math.floor(0.75 * ratios.length)] };
+    const broadly = ratios[Math.floor(0.75 * ratios.length)];
+    return { name: box.name, most: ratios.at(-1), broadly };
   });
 }
 
@@ -59,9 +61,13 @@ function toggleStyle(rules) {
 }
 
 async function boxesOf(tab, selector) {
-  const boxes = await tab.run((selector) => [...document.querySelectorAll(selector)]
-    .map((it) => ({ name: it.querySelector(".name")?.textContent ?? selector, ...it.getBoundingClientRect().toJSON() }))
-    .map((it) => ({ ...it, right: Math.max(it.right, it.left + 1) })), selector);
+  const boxes = await tab.run((selector) => [...document.querySelectorAll(selector)].map((it) => {
+    const name = it.querySelector(".name")?.textContent ?? selector;
+    const { left, top, right, bottom } = it.getBoundingClientRect();
+
+    // An upright line's box has no width.
+    return { name, left, top, right: Math.max(right, left + 1), bottom };
+  }), selector);
   if (boxes.length === 0) throw new Error(`there's no ${selector}`);
   return boxes;
 }
@@ -89,7 +95,8 @@ export async function words(tab, selector) {
   // nothing but the letters and what's behind them.
   const luminance = await picture(tab);
   return lines.map(({ name, left, right, top, bottom, height }) => {
-    const middle = { left: left + 1, right: right - 1, top: top + height / 4, bottom: bottom - height / 4 };
+    const inset = height / 4;
+    const middle = { left: left + 1, right: right - 1, top: top + inset, bottom: bottom - inset };
     const pixels = sample(middle, luminance);
     return { name, most: ratio(pixels[0], pixels.at(-1)) };
   });
@@ -97,7 +104,8 @@ export async function words(tab, selector) {
 
 // Each of these elements, against what's behind it.
 export async function marks(tab, selector) {
-  return contrasts(tab, await boxesOf(tab, selector), toggleStyle, `${selector} { opacity: 0 !important }`);
+  const boxes = await boxesOf(tab, selector);
+  return contrasts(tab, boxes, toggleStyle, `${selector} { opacity: 0 !important }`);
 }
 
 // The outline of each of these elements, likewise.
@@ -106,13 +114,17 @@ export async function outlines(tab, selector) {
   return contrasts(tab, boxes, toggleStyle, `${selector} { outline: none !important }`);
 }
 
-// Each of these elements, against the way that it would look without this attribute.
+// Each of these elements, against the way that it would look with a plain value for an attribute.
 export async function states(tab, selector, attribute, plainValue) {
   return contrasts(tab, await boxesOf(tab, selector), (selector, attribute, plainValue) => {
-    const restore = window.restore;
-    if (restore) return void (restore(), window.restore = null);
-    const values = [...document.querySelectorAll(selector)].map((it) => [it, it.getAttribute(attribute)]);
-    for (const [element] of values) element.setAttribute(attribute, plainValue);
-    window.restore = () => values.forEach(([element, value]) => element.setAttribute(attribute, value));
+    if (window.altered) {
+      for (const [element, value] of window.altered) element.setAttribute(attribute, value);
+      window.altered = null;
+      return;
+    }
+
+    const elements = [...document.querySelectorAll(selector)];
+    window.altered = elements.map((element) => [element, element.getAttribute(attribute)]);
+    for (const element of elements) element.setAttribute(attribute, plainValue);
   }, selector, attribute, plainValue);
 }
