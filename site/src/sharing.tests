@@ -22,6 +22,27 @@ test "a friend who opens a copied link meets the same dogs, and can ride on" {
   expect current_year(friend) == "1985" and friend.count(css("dialog")) == 0
 }
 
+test "a link leaves out what's been decided since the last ride, and its sender keeps that" {
+  tab = open_club(club_of(classic, [none, none]))
+  for label in [
+    "Amend a clause", "room to breathe", "Carry the motion", "Outcross", "Choose Shep VII",
+    "Copy link",
+  ] {
+    tab.click(label)
+  }
+
+  expect tab.has_text(css(".toasts"), "Link copied. Whoever opens it will meet the same dogs.")
+  (_, some(query)) = (tab.copied() else "").cut('?') else panic("no link was copied")
+  friend = open_tab("/?{query}", browser: "friend")
+  expect friend.texts(css(".ring hgroup")) == ["Hazel VII Champion of 1965"]
+  expect friend.count(css(".rider")) == 0
+
+  tab.visit("/?{query}")
+  expect tab.count(css("dialog")) == 0
+  expect tab.texts(css(".rider .wording"))
+    == ["For “a shorter nose”, read “room to breathe”.", "Outcross to Shep VII, a farm dog."]
+}
+
 test "a link asks before it replaces the player's own breed" {
   tab = open_club(club_of(classic, [none]))
   tab.visit("/?breed={code_for(friends_club())}")

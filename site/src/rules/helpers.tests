@@ -51,6 +51,11 @@ pub const too_late: List<Amendment?> = [
 // The same amendments are in time with an outcross to Shep X, in the year of the first.
 pub fn rescued() -> Club { outcrossed(club_of(classic, too_late), 1985, sire: 2) }
 
+// These judges keep the merest trace of Flint III's blood.
+pub fn trace_of_the_farm() -> Club {
+  outcrossed(club_of([:sturdy_build], [none, :reword(:sturdy_build, :rich_color)]), 1945, sire: 2)
+}
+
 pub fn century_of(clauses: [Phrase], seed: u32 = 1) -> Studbook {
   book_of(clauses, [none, none, none, none, none], seed: seed)
 }

@@ -59,6 +59,34 @@ test "a founder who never amended has nothing to compare with" {
   expect tab.count(css(".finale .painting")) == 2
 }
 
+test "a harmless century ends with every dog sound, mild plaques and no charts" {
+  tab = open_club(club_of([:noble_muzzle], [none, none, none, none, none]))
+  expect tab.is_visible("This is the top floor. The standard is out of your hands.")
+  tab.click("See how the century turned out")
+  expect tab.is_visible("In 2025, the vet passes 24 of the 24 dogs as sound.")
+  expect tab.texts(css(".gallery > ol :is(figcaption, .exaggerations)"))[2..6]
+    == ["Dudley II, 1935", "No great exaggeration.", "Toffee IV, 1945", "Much longer nose."]
+  expect tab.texts(css(".gallery h2"))
+    == ["A century, and little harm done", "A champion for every decade"]
+  expect tab.count(css(".trend")) == 0
+}
+
+test "a late amendment that mends some of the breed leaves it sound in places" {
+  amendments: List<Amendment?> = [none, none, none, none, :reword(:luxurious_coat, :sound_gait)]
+  tab = open_club(club_of([:luxurious_coat], amendments))
+  tab.click("Portrait gallery")
+  expect tab.texts(css(".finale h2")) == ["Sound in places"]
+  expect tab.is_visible("In 2025, the vet passes 15 of the 24 dogs as sound.")
+  expect tab.texts(css(".finale :is(h3, figcaption, .plaque)"))[3..] == [
+    "What you got",
+    "Digby XVII, 2025",
+    "Breathes and walks freely.",
+    "Had you never amended",
+    "Crumpet XVII, 2025",
+    "Trips over the coat: coat 105% of leg",
+  ]
+}
+
 test "a club that turned to the vet, and has no sound dog to show for it, was too late" {
   tab = open_club(club_of(classic, too_late))
   tab.click("Portrait gallery")

@@ -49,6 +49,16 @@ test "a club keeps its name after a reload" {
   expect tab.texts(css("h1")) == ["Sofa Hound"]
 }
 
+test "a name that's only spaces gives way to the one that the field was suggesting" {
+  tab = open_tab("/")
+  suggested = tab.attribute("Name of the breed", "placeholder") else panic("no suggestion")
+  tab.type("Name of the breed", "   ")
+  tab.click("a merry tail")
+  tab.click(sign)
+  wait(5s)
+  expect tab.texts(css("h1")) == [suggested]
+}
+
 test "the lobby offers just the phrases that can found a club" {
   founding = Phrase.all.filter(phrase => club_of([phrase], [none]).studbook() is not none)
   expect open_tab("/").texts(css(".phrase")) == founding.map(phrase => "{phrase.words}")

@@ -1,6 +1,6 @@
 import test_tabs { BrowserTab, css }
 import ../rules/helpers {
-  book_for, book_of, classic, club_of, farm_males, outcrossed, shunned, welcomed,
+  book_for, book_of, classic, club_of, farm_males, outcrossed, shunned, trace_of_the_farm, welcomed,
 }
 import ../rules/standard { Amendment }
 import ../visits { open_club }
@@ -28,6 +28,13 @@ test "the news says what was asked for, and what came with it" {
   expect tab.attribute(css(".news .rewarded .travel"), "d") == "M{from} 0H{to}"
   tab.click("1925")
   expect tab.count(css(".news")) == 0
+}
+
+test "with nothing to list, the news says so, and still says that size is allowed for" {
+  tab = open_club(club_of([:merry_tail], [none, none, none]))
+  expect tab.texts(css(".news h2")) == ["Since 1965"]
+  expect tab.is_visible("The breed has hardly changed.") and news(tab) == []
+  expect tab.has_text(css(".news"), "Size is allowed for")
 }
 
 test "the news goes by the standard as it was amended" {
@@ -116,4 +123,11 @@ test "blood that lingers is bred out by the first show without any, and gets no 
   tab = open_club(club)
   expect carriers == [true, false] and opening(tab) == ["The farm blood was bred out by 1953"]
   expect came_in(tab) == []
+}
+
+test "a trace of farm blood is under 1%, in each dog and in the average" {
+  tab = open_club(trace_of_the_farm())
+  expect tab.texts(css(".ring h2")) == ["Fergus VII"]
+  expect tab.texts(css(".lineup .farm-blood")) == List.filled(24, "under 1% farm blood")
+  expect opening(tab) == ["Farm blood: under 1% of the average dog"]
 }

@@ -91,6 +91,22 @@ test "a name in the results opens that dog's pedigree" {
   expect tab.is_visible("The pedigree of {last}")
 }
 
+test "the first show has no parents, and a dog can be chosen after sorting it by puppies" {
+  tab = open_club(club_of(classic, [none]))
+  tab.click("Stud book")
+  tab.type("Year of the show", "1925")
+  rows = css(".results tbody tr")
+  expect tab.texts(rows)[0] == "1 Poppy 211.0 — — 8"
+
+  tab.click("Puppies")
+  tab.click("Puppies")
+  expect tab.texts(rows)[..3]
+    == ["3 Biscuit 209.8 — — 10", "4 Humphrey 208.9 — — 9", "1 Poppy 211.0 — — 8"]
+  tab.click(css(".results button", text: "Biscuit"))
+  expect tab.is_visible("The pedigree of Biscuit")
+  expect tab.has_text(css(".lineage"), "Biscuit is foundation stock")
+}
+
 test "a pedigree counts its founders, and shades the dogs that it has twice" {
   tab = open_club(club_of(classic, [none]))
   book = book_of(classic, [none])
