@@ -1,9 +1,8 @@
-import json
 import test_tabs { css, open_tab, wait }
 import ./rules/club { BreedName, Club }
 import ./rules/helpers { classic, club_of, forged_clubs, welcomed }
 import ./rules/phrases { Phrase }
-import ./visits { current_year, open_club, ride_to }
+import ./visits { current_year, open_club, open_record, record_of, ride_to, save_elsewhere }
 
 with test_tabs
 
@@ -82,7 +81,7 @@ test "starting over asks first" {
 test "starting over in a tab that has been asleep doesn't throw away a breed that it never saw" {
   tab = open_club(club_of(classic, [none]))
   newer = Club { ..club_of([:merry_tail], [none, none], seed: 2), breed: "Sofa Hound" }
-  tab.store(:local, "breed-standard", json.fill(`{"club": ?}`, newer), is_heard: false)
+  save_elsewhere(tab, record_of(newer), is_heard: false)
   tab.click("New breed")
   expect tab.has_text(
     css("dialog"),
@@ -102,16 +101,10 @@ test "a saved record that no player could have made opens the lobby" {
 }
 
 test "a breed that was saved long ago comes back, with its proposal" {
-  tab = open_tab("/")
-  tab.store(
-    :local,
-    "breed-standard",
-    """
-      \{"club": \{"breed": "Sofa Hound", "seed": 1, "standard": \{"clauses": ["level_back"]},
-      "rides": [\{}, \{"amendment": \{"add": "merry_tail"}}]}, "proposal": \{"strike": "level_back"}}
-      """,
-  )
-  tab.reload()
+  tab = open_record("""
+    \{"club": \{"breed": "Sofa Hound", "seed": 1, "standard": \{"clauses": ["level_back"]},
+    "rides": [\{}, \{"amendment": \{"add": "merry_tail"}}]}, "proposal": \{"strike": "level_back"}}
+    """)
   expect tab.texts(css("h1, .scorecard .words, .rider .wording"))
     == ["Sofa Hound", "a level back", "a merry tail", "Strike out “a level back”."]
 
@@ -123,18 +116,13 @@ test "a breed that was saved long ago comes back, with its proposal" {
 }
 
 test "a saved breed comes back with the farm dog who was chosen for it" {
-  tab = open_tab("/")
-  tab.store(:local, "breed-standard", json.fill(`{"club": ?, "outcross": 6}`, club_of(classic, [
-    none,
-  ])))
-  tab.reload()
+  tab = open_record(record_of(club_of(classic, [none]), outcross: 6))
   expect tab.texts(css(".rider .wording")) == ["Outcross to Shep IV, a farm dog."]
 }
 
 test "a saved proposal that doesn't fit the standard is ignored" {
   tab = open_tab("/")
-  saved = json.fill(`{"club": ?, "proposal": {"strike": "merry_tail"}}`, club_of(classic, [none]))
-  tab.store(:local, "breed-standard", saved)
+  save_elsewhere(tab, record_of(club_of(classic, [none]), proposal: :strike(:merry_tail)))
   expect current_year(tab) == "1945" and tab.count(css(".rider")) == 0
   ride_to(tab, 1965)
   expect current_year(tab) == "1965"

@@ -1,9 +1,8 @@
 // A ride is saved 700 ms after it's asked for, which leaves time for another tab to get in first.
-import json
 import test_tabs { BrowserTab, css, open_tab, wait }
 import ./rules/helpers { book_of, classic, club_of }
 import ./rules/names { name_of }
-import ./visits { current_year, open_club }
+import ./visits { current_year, open_club, record_of, save_elsewhere }
 
 with test_tabs
 
@@ -59,7 +58,7 @@ test "a ride doesn't overwrite another breed that has come as far" {
   tab = open_club(club_of(classic, [none]))
   tab.click("Ride up to 1965")
   other = club_of([:merry_tail], [none], seed: 2)
-  tab.store(:local, "breed-standard", json.fill(`{"club": ?}`, other))
+  save_elsewhere(tab, record_of(other))
   wait(5s)
   expect current_year(tab) == "1945" and clauses(tab) == ["a merry tail"]
 }

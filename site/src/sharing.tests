@@ -1,6 +1,6 @@
 import test_tabs { BrowserTab, css, open_tab, wait }
 import ./rules/helpers { classic, club_of, forged_clubs, outcrossed, welcomed }
-import ./visits { current_year, open_club, recorded, ride_to }
+import ./visits { current_year, open_club, record_of, recorded, ride_to, save_elsewhere }
 
 with test_tabs
 
@@ -85,7 +85,7 @@ test "a yes to a link is only taken for the record that the question described" 
   (newest, is_heard) = (each(own, rode_on, club_of([:merry_tail], [none])), each(true, false))
   tab = open_club(own)
   tab.visit("/?breed={code_for(friends_club())}")
-  tab.store(:local, "breed-standard", json.fill(`{"club": ?}`, newest), is_heard: is_heard)
+  save_elsewhere(tab, record_of(newest), is_heard: is_heard)
   tab.click("Open it")
   if newest != own {
     expect tab.has_text(
@@ -102,7 +102,7 @@ test "a yes to a link is only taken for the record that the question described" 
 test "a link is opened if another tab starts over while it's asking" {
   tab = open_club(club_of(classic, [none]))
   tab.visit("/?breed={code_for(friends_club())}")
-  tab.store(:local, "breed-standard", none)
+  save_elsewhere(tab, none)
   tab.click("Open it")
   expect tab.count(css("dialog")) == 0 and recorded(tab).club == friends_club()
 }

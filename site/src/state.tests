@@ -1,8 +1,8 @@
 // A tab that's asleep, or in the browser's history, doesn't hear what the others save.
 import json
-import test_tabs { BrowserTab, css, open_blank_tab, wait }
+import test_tabs { css, wait }
 import ./rules/helpers { classic, club_of }
-import ./visits { recorded }
+import ./visits { open_record, recorded, save_elsewhere }
 
 with test_tabs
 
@@ -31,10 +31,8 @@ test "whatever's done in a tab that's out of date leaves the record alone, and t
     with_proposal(club_of(classic, [none, none])),
     with_proposal(club_of(classic, [none], seed: 2)),
   )
-  tab = open_blank_tab()
-  tab.store(:local, "breed-standard", json.encode(seen))
-  tab.visit("/")
-  tab.store(:local, "breed-standard", json.encode(newest), is_heard: false)
+  tab = open_record(json.encode(seen))
+  save_elsewhere(tab, json.encode(newest), is_heard: false)
   for label in move.clicks.split_text("; ") { tab.click(label) }
   wait(1s)
 

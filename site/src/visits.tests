@@ -1,20 +1,41 @@
 // Steps that many page tests share.
-import json
+import json { Json }
 import test_tabs { BrowserTab, css, open_blank_tab, wait }
 import ./rules/club { Club }
+import ./rules/dogs { Entry }
 import ./rules/saved { Saved }
+import ./rules/standard { Amendment }
 
-// Opens the page for a player who has already come this far.
-pub fn open_club(club: Club) -> BrowserTab {
+const storage_key = "breed-standard"
+
+// What the page keeps, under the names that it has to go on reading. Unlike a Saved, this can hold
+// choices that the page would refuse.
+data Record is Json { club: Club?, proposal: Amendment?, outcross: Entry? }
+
+pub fn record_of(club: Club?, proposal: Amendment? = none, outcross: Entry? = none) -> Text {
+  json.encode(Record { club, proposal, outcross })
+}
+
+// Opens the page with this in the browser's storage.
+pub fn open_record(record: Str) -> BrowserTab {
   tab = open_blank_tab()
-  tab.store(:local, "breed-standard", json.fill(`{"club": ?}`, club))
+  tab.store(:local, storage_key, record)
   tab.visit("/")
   tab
 }
 
+// Opens the page for a player who has already come this far.
+pub fn open_club(club: Club) -> BrowserTab { open_record(record_of(club)) }
+
+// Replaces the record, or with none removes it, as another tab would. A tab that's asleep doesn't
+// hear of that.
+pub fn save_elsewhere(tab: BrowserTab, record: Str?, is_heard: Bool = true) {
+  tab.store(:local, storage_key, record, is_heard: is_heard)
+}
+
 // What's in the browser's storage, whatever this tab is showing.
 pub fn recorded(tab: BrowserTab) -> Saved {
-  text = tab.stored(:local, "breed-standard") else panic("nothing is saved")
+  text = tab.stored(:local, storage_key) else panic("nothing is saved")
   json.try_decode<Saved>(text) else panic("the record can't be read")
 }
 

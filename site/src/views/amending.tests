@@ -1,7 +1,6 @@
-import json
 import test_tabs { BrowserTab, css, open_tab }
 import ../rules/helpers { classic, club_of, trace_of_the_farm }
-import ../visits { current_year, open_club, ride_to }
+import ../visits { current_year, open_club, record_of, ride_to, save_elsewhere }
 
 with test_tabs
 
@@ -114,9 +113,8 @@ test "a tab that has been asleep can't amend a later stop, or withdraw the amend
   is_withdrawing = each(false, true)
   tab = open_club(club_of(classic, [none]))
   carry(tab, "a new clause", "a rich color")
-  later =
-    json.fill(`{"club": ?, "proposal": {"add": "easy_breath"}}`, club_of(classic, [none, none]))
-  tab.store(:local, "breed-standard", later, is_heard: false)
+  later = record_of(club_of(classic, [none, none]), proposal: :add(:easy_breath))
+  save_elsewhere(tab, later, is_heard: false)
   if is_withdrawing { tab.click("Withdraw") } else { carry(tab, "a new clause", "a merry tail") }
   expect current_year(tab) == "1965"
   expect tab.texts(css(".rider .wording")) == ["Add “room to breathe”."]
@@ -131,11 +129,7 @@ test "a motion on a clause that another tab has done away with isn't carried in 
   tab.click("Amend a clause")
   tab.click("a merry tail")
   struck = club_of(classic, [none, :strike(:shorter_nose)])
-  tab.store(
-    :local,
-    "breed-standard",
-    json.fill(`{"club": ?, "proposal": {"add": "easy_breath"}}`, struck),
-  )
+  save_elsewhere(tab, record_of(struck, proposal: :add(:easy_breath)))
   tab.click("Carry the motion")
   expect tab.texts(css(".rider .wording")) == ["Add “room to breathe”."]
   expect tab.has_text(css(".toasts"), "so nothing was amended.")

@@ -1,5 +1,4 @@
 // Another tab can put any record in this one's place, wherever the player has got to.
-import json
 import test_tabs { BrowserTab, css, wait }
 import ../art/skeleton { Skeleton }
 import ../art/torso { trunk }
@@ -8,7 +7,7 @@ import ../rules/farm { Farm }
 import ../rules/helpers { classic, club_of, outcrossed }
 import ../rules/names { name_of }
 import ../rules/pedigrees { parents_of }
-import ../visits { open_club, recorded }
+import ../visits { open_club, record_of, recorded, save_elsewhere }
 
 with test_tabs
 
@@ -131,7 +130,7 @@ test "whatever another tab saves, this one carries on, and shows only dogs of th
     outcrossed(plain(3), 1965),
   )
   tab = begin(pastime)
-  tab.store(:local, "breed-standard", json.fill(`{"club": ?}`, newest))
+  save_elsewhere(tab, record_of(newest))
   expect strangers(tab) == 0
   if tab.count(css(".records")) > 0 { expect_stud_book_to_agree(tab) }
   for pause in [1s, 4s] {
@@ -148,6 +147,6 @@ test "a pedigree stays open while another tab only adds to the breed's history" 
   tab = begin(:looking_back_at_a_farm_pedigree)
   before = tab.texts(css(".records"))
   rode_on = crossed(3).after_ride(:add(:merry_tail))
-  tab.store(:local, "breed-standard", json.fill(`{"club": ?}`, rode_on))
+  save_elsewhere(tab, record_of(rode_on))
   expect tab.is_enabled("2005") and tab.texts(css(".records")) == before
 }

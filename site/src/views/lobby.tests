@@ -1,6 +1,6 @@
-import json
 import test_tabs { BrowserTab, css, open_tab, wait }
 import ../rules/helpers { classic, club_of }
+import ../visits { record_of, save_elsewhere }
 
 with test_tabs
 
@@ -98,7 +98,7 @@ fn suffer(tab: BrowserTab, mishap: Mishap) -> BrowserTab {
       return open_tab("/")
     }
     :breed_from_elsewhere | :overtaken => {
-      tab.store(:local, "breed-standard", json.fill(`{"club": ?}`, club_of(classic, [none])))
+      save_elsewhere(tab, record_of(club_of(classic, [none])))
       wait(1s)
       start_over(tab)
     }

@@ -1,7 +1,8 @@
-import json
 import test_tabs { BrowserTab, css, open_tab, wait }
 import ../rules/helpers { book_for, classic, club_of, outcrossed, shunned }
-import ../visits { as_read, current_year, open_club, recorded, ride_to, room_of }
+import ../visits {
+  as_read, current_year, open_club, record_of, recorded, ride_to, room_of, save_elsewhere,
+}
 import ./vet { cause }
 
 with test_tabs
@@ -114,8 +115,8 @@ test "a chosen dog outlasts a reload and an amendment, and withdrawing him saves
 
 test "a tab that hasn't heard of a ride can't choose a farm dog for the next stop" {
   tab = open_club(club_of(classic, [none, none]))
-  rode_on = json.fill(`{"club": ?}`, club_of(classic, [none, none, none]))
-  tab.store(:local, "breed-standard", rode_on, is_heard: false)
+  rode_on = record_of(club_of(classic, [none, none, none]))
+  save_elsewhere(tab, rode_on, is_heard: false)
   choose(tab, "Shep VII")
   expect tab.has_text(
     css(".toasts"),
@@ -147,7 +148,7 @@ test "a saved choice of a dog who isn't on offer is ignored" {
   club = club_of(classic, [none, none])
   (saved, entry) = each((club, 1), (club, 8), (outcrossed(club, 1945), 0))
   tab = open_tab("/")
-  tab.store(:local, "breed-standard", json.fill(`{"club": ?, "outcross": ?}`, saved, entry))
+  save_elsewhere(tab, record_of(saved, outcross: Entry(entry)))
   expect current_year(tab) == "1965" and pending(tab) == []
   ride_to(tab, 1985)
   expect recorded(tab).club == saved.after_ride(none)
