@@ -2,7 +2,9 @@ import test_tabs { css, open_tab, wait }
 import ./rules/club { BreedName, Club }
 import ./rules/helpers { classic, club_of, forged_clubs, welcomed }
 import ./rules/phrases { Phrase }
-import ./visits { current_year, open_club, open_record, record_of, ride_to, save_elsewhere }
+import ./visits {
+  clauses, current_year, open_club, open_record, record_of, ride_to, save_elsewhere, start_over,
+}
 
 with test_tabs
 
@@ -73,8 +75,7 @@ test "starting over asks first" {
   tab.click("New breed")
   tab.click("Cancel")
   expect tab.texts(css("h1")) == ["Test Hound"]
-  tab.click("New breed")
-  tab.click("Start over")
+  start_over(tab)
   expect tab.texts(css("h1")) == ["The Breed Standard"]
 }
 
@@ -111,7 +112,7 @@ test "a breed that was saved long ago comes back, with its proposal" {
   tab.click("Outcross")
   tab.click("Choose Shep VII")
   ride_to(tab, 1985)
-  expect tab.texts(css(".scorecard .words")) == ["a merry tail"]
+  expect clauses(tab) == ["a merry tail"]
   expect tab.is_visible("The club's one outcross was used in 1965.")
 }
 
@@ -133,7 +134,7 @@ test "a club can be founded in place of a record that no player could have made"
   tab.click("a rich color")
   tab.click("Sign it, and step into the elevator")
   wait(5s)
-  expect current_year(tab) == "1945" and tab.texts(css(".scorecard .words")) == ["a rich color"]
+  expect current_year(tab) == "1945" and clauses(tab) == ["a rich color"]
 }
 
 test "every room fits a phone, even with the longest name" {
@@ -145,8 +146,7 @@ test "every room fits a phone, even with the longest name" {
     expect not tab.overflows_horizontally(css("html"))
   }
 
-  tab.click("New breed")
-  tab.click("Start over")
+  start_over(tab)
   expect not tab.overflows_horizontally(css("html"))
 }
 

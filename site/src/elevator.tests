@@ -2,24 +2,16 @@
 import test_tabs { BrowserTab, css, open_tab, wait }
 import ./rules/helpers { book_of, classic, club_of }
 import ./rules/names { name_of }
-import ./visits { current_year, open_club, record_of, save_elsewhere }
+import ./visits { carry, clauses, current_year, open_club, record_of, save_elsewhere, start_over }
 
 with test_tabs
 
-fn reword_first_clause(tab: BrowserTab, words: Str) {
-  tab.click(css(".onward button:first-child"))
-  tab.click(words)
-  tab.click("Carry the motion")
-}
-
 fn lineup(tab: BrowserTab) -> List<Text> { tab.texts(css(".lineup .name")) }
-
-fn clauses(tab: BrowserTab) -> List<Text> { tab.texts(css(".scorecard .words")) }
 
 test "a ride can't overwrite the generations that another tab has just recorded" {
   tabs = [open_club(club_of(classic, [none])), open_tab("/"), open_tab("/")]
   for i, words in ["a merry tail", "a rich color", "room to breathe"] {
-    reword_first_clause(tabs[i], words)
+    carry(tabs[i], words)
     tabs[i].click("Ride up to 1965")
     wait(200ms)
   }
@@ -48,8 +40,7 @@ test "of two clubs that are signed at once, the first stands" {
 test "a ride doesn't bring back a breed that another tab has just thrown away" {
   (riding, other) = (open_club(club_of(classic, [none])), open_tab("/"))
   riding.click("Ride up to 1965")
-  other.click("New breed")
-  other.click("Start over")
+  start_over(other)
   wait(5s)
   for tab in [riding, other] { expect tab.texts(css("h1")) == ["The Breed Standard"] }
 }
@@ -66,7 +57,7 @@ test "a ride doesn't overwrite another breed that has come as far" {
 test "a ride that another tab has overtaken says so, and one that's recorded doesn't" {
   tabs = [open_club(club_of(classic, [none])), open_tab("/")]
   for i, words in ["a merry tail", "a rich color"] {
-    reword_first_clause(tabs[i], words)
+    carry(tabs[i], words)
     tabs[i].click("Ride up to 1965")
     wait(200ms)
   }

@@ -1,6 +1,8 @@
 import test_tabs { BrowserTab, css, open_tab, wait }
 import ./rules/helpers { classic, club_of, forged_clubs, outcrossed, welcomed }
-import ./visits { current_year, open_club, record_of, recorded, ride_to, save_elsewhere }
+import ./visits {
+  carry, clauses, current_year, open_club, record_of, recorded, ride_to, save_elsewhere, start_over,
+}
 
 with test_tabs
 
@@ -8,10 +10,15 @@ fn friends_club() -> Club {
   Club { ..club_of(classic, [none, :add(:merry_tail)], seed: 9), breed: "Chien très ~long?" }
 }
 
+// Copies the link, and returns what follows its question mark.
+fn copy_query(tab: BrowserTab) -> Text {
+  tab.click("Copy link")
+  (tab.copied() else "").cut('?').1 else panic("no link was copied")
+}
+
 test "a friend who opens a copied link meets the same dogs, and can ride on" {
   tab = open_club(friends_club())
-  tab.click("Copy link")
-  (_, some(query)) = (tab.copied() else "").cut('?') else panic("no link was copied")
+  query = copy_query(tab)
   friend = open_tab("/?{query}", browser: "friend")
   expect friend.texts(css("h1")) == ["Chien très ~long?"]
   expect friend.texts(css(".lineup li, .scorecard li"))
@@ -24,15 +31,11 @@ test "a friend who opens a copied link meets the same dogs, and can ride on" {
 
 test "a link leaves out what's been decided since the last ride, and its sender keeps that" {
   tab = open_club(club_of(classic, [none, none]))
-  for label in [
-    "Amend a clause", "room to breathe", "Carry the motion", "Outcross", "Choose Shep VII",
-    "Copy link",
-  ] {
-    tab.click(label)
-  }
-
+  carry(tab, "room to breathe")
+  tab.click("Outcross")
+  tab.click("Choose Shep VII")
+  query = copy_query(tab)
   expect tab.has_text(css(".toasts"), "Link copied. Whoever opens it will meet the same dogs.")
-  (_, some(query)) = (tab.copied() else "").cut('?') else panic("no link was copied")
   friend = open_tab("/?{query}", browser: "friend")
   expect friend.texts(css(".ring hgroup")) == ["Hazel VII Champion of 1965"]
   expect friend.count(css(".rider")) == 0
@@ -66,8 +69,7 @@ test "a yes to a link doesn't throw away a breed that was founded after the ques
   asking = open_club(club_of(classic, [none]))
   asking.visit("/?breed={code_for(friends_club())}")
   other = open_tab("/")
-  other.click("New breed")
-  other.click("Start over")
+  start_over(other)
   other.type("Name of the breed", "Sofa Hound")
   other.click("a rich color")
   other.click("Sign it, and step into the elevator")
@@ -128,8 +130,7 @@ const sent_code =
 test "a link that was sent long ago still leads to the same dogs" {
   tab = open_tab("/?breed={sent_code}")
   expect tab.texts(css("h1, .ring hgroup")) == ["Chien très ~long?", "Muffin XIII Champion of 2005"]
-  expect tab.texts(css(".scorecard .words"))
-    == ["room to breathe", "legs in proportion", "a sound way of going"]
+  expect clauses(tab) == ["room to breathe", "legs in proportion", "a sound way of going"]
 }
 
 test "a link that was sent before there were outcrosses can still make one" {
@@ -155,8 +156,7 @@ fn read_dogs(tab: BrowserTab) -> List<Text> {
 
 test "a link carries the outcross, with the same dogs, farm dogs and pedigrees" {
   tab = open_club(welcomed(sire: 4))
-  tab.click("Copy link")
-  (_, some(query)) = (tab.copied() else "").cut('?') else panic("no link was copied")
+  query = copy_query(tab)
   expect query == "breed={codec.base64_url(outcrossed_record)}"
   friend = open_tab("/?{query}", browser: "friend")
   expect read_dogs(friend) == read_dogs(tab)

@@ -44,12 +44,36 @@ pub fn ride_to(tab: BrowserTab, year: Int) {
   wait(5s)
 }
 
+// Carries a motion with these words. With no `clause`, it's for the one that the committee opens
+// at, which is the first.
+pub fn carry(tab: BrowserTab, words: Str, clause: Str? = none) {
+  tab.click(css(".onward button:first-child"))
+  if clause is some(label) { tab.click(label) }
+  tab.click(words)
+  tab.click("Carry the motion")
+}
+
+pub fn start_over(tab: BrowserTab) {
+  tab.click("New breed")
+  tab.click("Start over")
+}
+
+// The standard of the floor that's being visited.
+pub fn clauses(tab: BrowserTab) -> List<Text> { tab.texts(css(".scorecard .words")) }
+
 pub fn current_year(tab: BrowserTab) -> Text {
   tab.texts(css(".floor-buttons [aria-current=true]")).join(" ")
 }
 
 // A tab reads a space that doesn't break as an ordinary one.
 pub fn as_read(text: Str) -> Text { text.replace("\u{a0}", " ") }
+
+// The whole of one element is within another, on the screen.
+pub fn is_inside(tab: BrowserTab, part: Str, whole: Str) -> Bool {
+  (inner, outer) = (tab.bounding_box(css(part)), tab.bounding_box(css(whole)))
+  outer.x <= inner.x <= outer.x + outer.width - inner.width
+    and outer.y <= inner.y <= outer.y + outer.height - inner.height
+}
 
 // How many millimeters wide the likeness inside an element is.
 pub fn room_of(tab: BrowserTab, selector: Str) -> F64 {

@@ -1,9 +1,8 @@
-import ./helpers { book_of }
+import ./helpers { book_of, standard_of }
 import ./traits { ordinary }
 
 fn explained(after: Traits, clauses: [Phrase]) -> List<(Trait, Reason)> {
-  standard = Standard.of(clauses) else panic("not a standard")
-  changes(ordinary(), after, standard).map(change => (change.trait, change.reason))
+  changes(ordinary(), after, standard_of(clauses)).map(change => (change.trait, change.reason))
 }
 
 test "a change is rewarded, dragged along or unasked for, and the largest comes first" {
@@ -36,8 +35,7 @@ test "a small change isn't worth a mention" {
 }
 
 fn moderated(before: Traits, after: Traits) -> List<(Trait, Reason)> {
-  standard = Standard.of([:no_excess]) else panic("not a standard")
-  changes(before, after, standard).map(change => (change.trait, change.reason))
+  changes(before, after, standard_of([:no_excess])).map(change => (change.trait, change.reason))
 }
 
 test "a trait that passes the farm dog's is only rewarded if it ends nearer" {
@@ -64,7 +62,7 @@ test "new farm blood is named for each unrewarded change toward a farm dog, and 
   before =
     ordinary().changing(:muzzle, 100).changing(:eyes, 500).changing(:coat, 400).changing(:neck, 350)
   after = ordinary().changing(:neck, 150).changing(:skull, 260)
-  standard = Standard.of([:noble_muzzle]) else panic("not a standard")
+  standard = standard_of([:noble_muzzle])
   reasons = changes(before, after, standard, has_new_blood: true).map(it => (it.trait, it.reason))
 
   // The neck ends just as far from a farm dog's as it began, and the head farther.
@@ -85,7 +83,7 @@ const measured: List<Phrase> = [:legs_in_proportion, :easy_breath, :sound_gait]
 // A phrase that spreads its marks over several traits gives little for any one of them.
 test "a phrase is named for the smallest listed change that it gives marks for" {
   (phrase, trait) = (each(Phrase.all.filter(it => not measured.has(it))), each(Trait.all))
-  standard = Standard.of([phrase]) else panic("not a standard")
+  standard = standard_of([phrase])
   step = 3 * trait.spread / 2
   for level in [trait.ordinary - step, trait.ordinary + step] {
     strayed = ordinary().changing(trait, level)
@@ -99,7 +97,7 @@ test "a phrase is named for the smallest listed change that it gives marks for" 
 
 test "a phrase that goes by the tape is named for a gain of 1.5 marks, and not for less" {
   (phrase, trait) = (each(measured), each(Trait.all))
-  standard = Standard.of([phrase]) else panic("not a standard")
+  standard = standard_of([phrase])
   for level in 0..=1000 {
     before = ordinary().changing(trait, level)
     is_named = mark(phrase, ordinary()) - mark(phrase, before) >= 15

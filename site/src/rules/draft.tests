@@ -1,3 +1,5 @@
+import ./helpers { standard_of }
+
 fn drafted(clauses: [Phrase]) -> Draft {
   var draft = Draft { name: "Sofa Hound" }
   for phrase in clauses { draft.toggle(phrase) }
@@ -10,7 +12,7 @@ test "a draft has no room for a sixth clause, or for one of the vet's" {
 }
 
 test "a draft is only filed away if it's the one that was signed" {
-  signed = Standard.of([:level_back]) else panic("not a standard")
+  signed = standard_of([:level_back])
   var same = drafted([:level_back]), changed = drafted([:level_back, :merry_tail])
   same.file_away(signed)
   changed.file_away(signed)

@@ -1,10 +1,10 @@
 import random
-import ./helpers { book_for, club_of, outcrossed }
+import ./helpers { book_for, club_of, outcrossed, standard_of }
 import ./phrases { Phrase }
 
 fn founded(clauses: [Phrase], seed: Int) -> Generation {
   var rng = random.new(seed)
-  Generation.founders(Standard.of(clauses) else panic("not a standard"), edit rng)
+  Generation.founders(standard_of(clauses), edit rng)
 }
 
 test "under one clause, the dogs line up by that trait" (seed: u32) {

@@ -8,11 +8,15 @@ import ./studbook { Studbook, first_year }
 // The three phrases in the brief.
 pub const classic: List<Phrase> = [:shorter_nose, :level_back, :legs_in_proportion]
 
+pub fn standard_of(clauses: [Phrase]) -> Standard {
+  Standard.of(clauses) else panic("not a standard")
+}
+
 pub fn club_of(clauses: [Phrase], amendments: [Amendment?], seed: u32 = 1) -> Club {
   Club {
     breed: "Test Hound",
     seed,
-    standard: Standard.of(clauses) else panic("not a standard"),
+    standard: standard_of(clauses),
     rides: amendments.map(amendment => Ride { amendment }),
   }
 }

@@ -1,9 +1,8 @@
+import ./helpers { standard_of }
 import ./traits { ordinary }
 
-fn written(clauses: [Phrase]) -> Standard { Standard.of(clauses) else panic("not a standard") }
-
 fn after(clauses: [Phrase], amendment: Amendment) -> List<Phrase>? {
-  (try written(clauses).amended(amendment)).clauses
+  (try standard_of(clauses).amended(amendment)).clauses
 }
 
 test "a standard has one to five clauses, and none twice" {
@@ -14,7 +13,7 @@ test "a standard has one to five clauses, and none twice" {
 }
 
 test "a dog's points are the sum of its marks" {
-  expect written([:shorter_nose, :level_back]).points(ordinary()) == 520 + 526
+  expect standard_of([:shorter_nose, :level_back]).points(ordinary()) == 520 + 526
 }
 
 test "a clause can be added, struck out, or reworded in its place" {

@@ -1,6 +1,7 @@
 import ./health { examine }
 import ./helpers {
-  book_for, book_of, century_of, classic, club_of, farm_males, outcrossed, shunned, welcomed,
+  book_for, book_of, century_of, classic, club_of, farm_males, outcrossed, shunned, standard_of,
+  welcomed,
 }
 import ./names { name_of }
 import ./traits { Trait }
@@ -98,7 +99,7 @@ test "judges who ask for room to breathe put them first, and every later dog is 
 }
 
 test "there's one outcross on offer, from 1945 to 2005, and only to the farm's males" {
-  var book = Studbook(1, Standard.of(classic) else panic("not a standard"))
+  var book = Studbook(1, standard_of(classic))
   var offers = List<List<Int>>()
   for _ in 0..=5 {
     offers.push(List.filled_by(24, i => i).filter(i => book.offers(Entry(i))))

@@ -1,28 +1,19 @@
 import test_tabs { BrowserTab, css, open_tab }
 import ../rules/helpers { classic, club_of, trace_of_the_farm }
-import ../visits { current_year, open_club, record_of, ride_to, save_elsewhere }
+import ../visits { carry, clauses, current_year, open_club, record_of, ride_to, save_elsewhere }
 
 with test_tabs
-
-fn clauses(tab: BrowserTab) -> Text { tab.texts(css(".scorecard .words")).join("; ") }
-
-fn carry(tab: BrowserTab, clause: Str, words: Str) {
-  tab.click(css(".onward button:first-child"))
-  tab.click(clause)
-  tab.click(words)
-  tab.click("Carry the motion")
-}
 
 test "an amendment waits for the next show, and leaves this year's dogs and marks alone" {
   tab = open_club(club_of(classic, [none]))
   before = tab.texts(css(".lineup li, .scorecard li"))
-  carry(tab, "Amend a level back", "room to breathe")
+  carry(tab, "room to breathe", clause: "Amend a level back")
   expect tab.is_visible("For “a level back”, read “room to breathe”.")
   expect tab.is_visible("Amendment, in force from 1947")
   expect tab.texts(css(".lineup li, .scorecard li")) == before
 
   ride_to(tab, 1965)
-  expect clauses(tab) == "a shorter nose; room to breathe; legs in proportion"
+  expect clauses(tab) == ["a shorter nose", "room to breathe", "legs in proportion"]
   expect tab.count(css(".rider")) == 0
 
   tab.click("1945")
@@ -47,20 +38,20 @@ test "a past floor has its amendment, then its outcross, and only the way back" 
 
 test "a second amendment at one stop takes the place of the first" {
   tab = open_club(club_of(classic, [none]))
-  carry(tab, "a new clause", "a merry tail")
-  carry(tab, "Amend a shorter nose", "nothing: strike it out")
+  carry(tab, "a merry tail", clause: "a new clause")
+  carry(tab, "nothing: strike it out", clause: "Amend a shorter nose")
   ride_to(tab, 1965)
-  expect clauses(tab) == "a level back; legs in proportion"
+  expect clauses(tab) == ["a level back", "legs in proportion"]
 }
 
 test "an amendment outlasts a reload, shows in another tab, and can be withdrawn" {
   tab = open_club(club_of(classic, [none]))
-  carry(tab, "a new clause", "a merry tail")
+  carry(tab, "a merry tail", clause: "a new clause")
   tab.reload()
   expect tab.is_visible("Add “a merry tail”.") and open_tab("/").is_visible("Add “a merry tail”.")
   tab.click("Withdraw")
   ride_to(tab, 1965)
-  expect clauses(tab) == "a shorter nose; a level back; legs in proportion"
+  expect clauses(tab) == ["a shorter nose", "a level back", "legs in proportion"]
 }
 
 test "a motion that's unfinished or abandoned changes nothing" {
@@ -112,10 +103,15 @@ test "the committee breaks up if another tab rides on" {
 test "a tab that has been asleep can't amend a later stop, or withdraw the amendment made there" {
   is_withdrawing = each(false, true)
   tab = open_club(club_of(classic, [none]))
-  carry(tab, "a new clause", "a rich color")
+  carry(tab, "a rich color", clause: "a new clause")
   later = record_of(club_of(classic, [none, none]), proposal: :add(:easy_breath))
   save_elsewhere(tab, later, is_heard: false)
-  if is_withdrawing { tab.click("Withdraw") } else { carry(tab, "a new clause", "a merry tail") }
+  if is_withdrawing {
+    tab.click("Withdraw")
+  } else {
+    carry(tab, "a merry tail", clause: "a new clause")
+  }
+
   expect current_year(tab) == "1965"
   expect tab.texts(css(".rider .wording")) == ["Add “room to breathe”."]
   expect tab.has_text(
@@ -137,9 +133,9 @@ test "a motion on a clause that another tab has done away with isn't carried in 
 
 test "one of two clauses can be struck out" {
   tab = open_club(club_of([:level_back, :merry_tail], [none]))
-  carry(tab, "Amend a merry tail", "nothing: strike it out")
+  carry(tab, "nothing: strike it out", clause: "Amend a merry tail")
   ride_to(tab, 1965)
-  expect clauses(tab) == "a level back"
+  expect clauses(tab) == ["a level back"]
 }
 
 // What all three rooms say about the floor that's being visited. It leaves out the counts of
@@ -165,11 +161,11 @@ test "after a century of amendments, each earlier floor reads as it did at the t
   var seen = List<List<Text>>()
   for i, (clause, words) in motions {
     seen.push(read_floor(tab))
-    carry(tab, clause, words)
+    carry(tab, words, clause: clause)
     ride_to(tab, 1965 + 20 * i)
   }
 
-  expect clauses(tab) == "room to breathe; nothing to excess; a merry tail"
+  expect clauses(tab) == ["room to breathe", "nothing to excess", "a merry tail"]
   for i, then in seen {
     tab.click("{1945 + 20 * i}")
     expect then.size > 24 * 6 and read_floor(tab) == then

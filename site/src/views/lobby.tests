@@ -1,6 +1,6 @@
 import test_tabs { BrowserTab, css, open_tab, wait }
 import ../rules/helpers { classic, club_of }
-import ../visits { record_of, save_elsewhere }
+import ../visits { record_of, save_elsewhere, start_over }
 
 with test_tabs
 
@@ -105,11 +105,6 @@ fn suffer(tab: BrowserTab, mishap: Mishap) -> BrowserTab {
   }
 
   tab
-}
-
-fn start_over(tab: BrowserTab) {
-  tab.click("New breed")
-  tab.click("Start over")
 }
 
 fn written(tab: BrowserTab) -> List<Text> {

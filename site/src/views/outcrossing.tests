@@ -1,7 +1,7 @@
 import test_tabs { BrowserTab, css, open_tab, wait }
 import ../rules/helpers { book_for, classic, club_of, outcrossed, shunned }
 import ../visits {
-  as_read, current_year, open_club, record_of, recorded, ride_to, room_of, save_elsewhere,
+  as_read, carry, current_year, open_club, record_of, recorded, ride_to, room_of, save_elsewhere,
 }
 import ./vet { cause }
 
@@ -14,12 +14,6 @@ fn pending(tab: BrowserTab) -> List<Text> { tab.texts(css(".rider.outcross .word
 fn choose(tab: BrowserTab, name: Str) {
   tab.click(css("#outcross"))
   tab.click("Choose {name}")
-}
-
-fn breathe_instead(tab: BrowserTab) {
-  tab.click("Amend a clause")
-  tab.click("room to breathe")
-  tab.click("Carry the motion")
 }
 
 // What each of the four looks like, and what the vet says of him.
@@ -37,7 +31,7 @@ test "the same four are offered whatever the club has written, and are marked by
   tab.click("Cancel")
   expect pending(tab) == []
 
-  breathe_instead(tab)
+  carry(tab, "room to breathe")
   tab.click("Outcross")
   expect appearances(tab) == four
   expect tab.texts(css(".champion :is(h3, .points)")) == ["Dudley X", "229.8 of 300 marks"]
@@ -103,7 +97,7 @@ test "a chosen dog outlasts a reload and an amendment, and withdrawing him saves
   tab.reload()
   expect pending(tab) == ["Outcross to Shep VII, a farm dog."]
     and pending(open_tab("/")) == pending(tab)
-  breathe_instead(tab)
+  carry(tab, "room to breathe")
   expect tab.count(css(".rider")) == 2
   tab.click("Withdraw")
   expect tab.texts(css(".rider .wording")) == ["Outcross to Shep VII, a farm dog."]

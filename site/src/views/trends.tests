@@ -1,7 +1,7 @@
 import test_tabs { BrowserTab, css }
 import ../rules/club { Club }
 import ../rules/helpers { classic, club_of, outcrossed, rescued }
-import ../visits { open_club }
+import ../visits { is_inside, open_club }
 
 with test_tabs
 
@@ -12,12 +12,6 @@ fn open_gallery(club: Club) -> BrowserTab {
 }
 
 fn key_to_charts(tab: BrowserTab) -> Text { tab.texts(css(".gallery > p"))[1] }
-
-fn is_inside(tab: BrowserTab, part: Str, chart: Str) -> Bool {
-  (inner, outer) = (tab.bounding_box(css("{chart} {part}")), tab.bounding_box(css("{chart} svg")))
-  outer.x <= inner.x <= outer.x + outer.width - inner.width
-    and outer.y <= inner.y <= outer.y + outer.height - inner.height
-}
 
 test "a caption reads on from a percentage or a multiple, to either" {
   tab = open_gallery(club_of(classic, [none, none, none, none, none]))
@@ -63,7 +57,8 @@ test "both marks of one year can be seen on every chart, and so can the whole of
     )
     expect years == [1985.0, 2005.0, 1985.0]
     expect triangle.y >= dashes[0].y + dashes[0].height and triangle.width >= 10.0
-    expect is_inside(tab, ".outcrossed", chart) and is_inside(tab, ".limit", chart)
+    expect is_inside(tab, "{chart} .outcrossed", "{chart} svg")
+    expect is_inside(tab, "{chart} .limit", "{chart} svg")
   }
 }
 

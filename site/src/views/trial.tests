@@ -1,19 +1,11 @@
 import test_tabs { BrowserTab, becomes_true, css, wait }
 import ../rules/helpers { book_of, classic, club_of }
 import ../rules/phrases { Phrase }
-import ../visits { open_club }
+import ../visits { is_inside, open_club }
 
 with test_tabs
 
 fn commentary(tab: BrowserTab) -> Text { tab.texts(css(".commentary")).join("") }
-
-fn is_remark_in_picture(tab: BrowserTab) -> Bool {
-  (picture, words) = (tab.bounding_box(css(".stage")), tab.bounding_box(css(".remark")))
-  picture.x <= words.x
-    and words.x + words.width <= picture.x + picture.width
-    and picture.y <= words.y
-    and words.y + words.height <= picture.y + picture.height
-}
 
 test "a founder climbs the stairs alone, and can do it again" {
   tab = open_club(club_of(classic, [none]))
@@ -85,7 +77,7 @@ test "a tall dog's “no more” is inside the picture" {
   wait(6s)
   expect tab.texts(css("#in-the-ring")) == ["Mungo XVII"]
   expect commentary(tab).starts_with("Gives up after 5 of 6 stairs")
-  expect tab.texts(css(".remark")) == ["no more"] and is_remark_in_picture(tab)
+  expect tab.texts(css(".remark")) == ["no more"] and is_inside(tab, ".remark", ".stage")
 }
 
 test "a tall dog's “huff… huff…” is inside the picture" {
@@ -95,5 +87,5 @@ test "a tall dog's “huff… huff…” is inside the picture" {
   tab.set_frame_rate(10)
   tab.click("Try the stairs")
   expect becomes_true(10s, () => tab.count(css(".remark")) == 1)
-  expect tab.texts(css(".remark")) == ["huff… huff…"] and is_remark_in_picture(tab)
+  expect tab.texts(css(".remark")) == ["huff… huff…"] and is_inside(tab, ".remark", ".stage")
 }
