@@ -48,12 +48,23 @@ pub fn welcomed(sire: Entry = 0) -> Club {
   outcrossed(club_of([:shorter_nose, :luxurious_coat], amendments), 1985, sire: sire)
 }
 
+// The classic breed turns to the vet in 1965 and 1985, and comes back from the brink.
+pub const in_time: List<Amendment?> = [
+  none, none, :reword(:shorter_nose, :easy_breath), :reword(:level_back, :sound_gait), none,
+]
+
+// Those amendments, each made one stop later, leave it no sound dog.
 pub const too_late: List<Amendment?> = [
   none, none, none, :reword(:shorter_nose, :easy_breath), :reword(:level_back, :sound_gait),
 ]
 
-// The same amendments are in time with an outcross to Shep X, in the year of the first.
+// The late amendments are enough with an outcross to Shep X, in the year of the first.
 pub fn rescued() -> Club { outcrossed(club_of(classic, too_late), 1985, sire: 2) }
+
+// A shorter nose gives way to nothing to excess in 1965, and that's all.
+pub const no_excess_in_1965: List<Amendment?> = [
+  none, none, :reword(:shorter_nose, :no_excess), none, none,
+]
 
 // These judges keep the merest trace of Flint III's blood.
 pub fn trace_of_the_farm() -> Club {

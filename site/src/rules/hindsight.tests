@@ -1,4 +1,4 @@
-import ./helpers { book_of, century_of, classic }
+import ./helpers { book_of, century_of, classic, in_time }
 import ./phrases { Phrase }
 
 test "a breed that stays sound has no trends" {
@@ -12,10 +12,7 @@ test "a trend covers every generation, including those from before the trouble" 
 }
 
 test "the verdict depends on the end, and on the way there" {
-  repented = book_of(classic, [
-    none, none, :reword(:shorter_nose, :easy_breath), :reword(:level_back, :sound_gait), none,
-  ])
-  expect verdict_on(repented.generations) == "Back from the brink"
+  expect verdict_on(book_of(classic, in_time).generations) == "Back from the brink"
   expect verdict_on(century_of(classic).generations) == "Exactly what you asked for"
   moderate = book_of([:rich_color], [none, :reword(:rich_color, :no_excess), none, none, none])
   expect verdict_on(moderate.generations) == "A century, and little harm done"

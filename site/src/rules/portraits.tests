@@ -1,4 +1,4 @@
-import ./helpers { book_of, century_of, classic }
+import ./helpers { book_of, century_of, classic, no_excess_in_1965 }
 import ./standard { Amendment }
 import ./traits { Level, ordinary }
 
@@ -27,7 +27,7 @@ test "a trait recedes while it comes back from an exaggeration" {
 }
 
 test "a flat face is recorded as it comes, and its cure as it goes" {
-  book = book_of([:shorter_nose], [none, none, :reword(:shorter_nose, :no_excess), none, none])
+  book = book_of([:shorter_nose], no_excess_in_1965)
   gallery = portraits(book.generations)
   flat = gallery.map(it => it.troubles.any(trouble => trouble.ailment == :flat_face))
   last_flat = flat.find_last(true) else panic("no flat face")

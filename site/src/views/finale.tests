@@ -1,8 +1,8 @@
 import test_tabs { css }
 import ../rules/health { proportion }
 import ../rules/helpers {
-  book_for, book_of, century_of, classic, club_of, farm_males, outcrossed, rescued, shunned,
-  too_late,
+  book_for, book_of, century_of, classic, club_of, farm_males, in_time, outcrossed, rescued,
+  shunned, too_late,
 }
 import ../rules/names { name_of }
 import ../rules/standard { Amendment }
@@ -10,22 +10,18 @@ import ../visits { open_club, room_of }
 
 with test_tabs
 
-const repented: List<Amendment?> = [
-  none, none, :reword(:shorter_nose, :easy_breath), :reword(:level_back, :sound_gait), none,
-]
-
 fn lap_dogs() -> Club {
   club_of([:lap_sized], [none, :add(:merry_tail), none, none, none])
 }
 
 test "the century ends with a verdict, and the dog that an amendment prevented" {
-  tab = open_club(club_of(classic, repented))
+  tab = open_club(club_of(classic, in_time))
   tab.click("See how the century turned out")
   expect tab.texts(css(".finale h2")) == ["Back from the brink"]
   expect tab.is_visible("In 2025, the vet passes 24 of the 24 dogs as sound.")
   expect tab.texts(css(".finale h3"))
     == ["What you started with", "What you got", "Had you never amended"]
-  (book, prevented) = (book_of(classic, repented), century_of(classic).at(5).champion())
+  (book, prevented) = (book_of(classic, in_time), century_of(classic).at(5).champion())
   expect tab.texts(css(".finale figcaption")) == [
     "{name_of(book.generations[0].champion().id)}, 1925",
     "{name_of(book.generations[50].champion().id)}, 2025",
@@ -41,8 +37,8 @@ test "the century ends with a verdict, and the dog that an amendment prevented" 
 }
 
 test "the last three dogs are painted to one scale, which the largest fits" {
-  tab = open_club(club_of(classic, repented))
-  book = book_of(classic, repented)
+  tab = open_club(club_of(classic, in_time))
+  book = book_of(classic, in_time)
   shows = [book.at(0), book.at(5), century_of(classic).at(5)]
   largest = shows.map(show => room_for(show.champion())).max() else panic("no dogs")
   tab.click("Portrait gallery")
@@ -148,9 +144,9 @@ test "four portraits are hung at one size, in a window of any width" {
 }
 
 test "a chart's line is in the shade for just the champions that had the trouble" {
-  tab = open_club(club_of(classic, repented))
+  tab = open_club(club_of(classic, in_time))
   percents =
-    book_of(classic, repented).generations.map(it => proportion(it.champion().body, :flat_face))
+    book_of(classic, in_time).generations.map(it => proportion(it.champion().body, :flat_face))
   tab.click("Portrait gallery")
   expect tab.texts(css(".trend figcaption span"))[0]
     == "The muzzle was {percents[0]}% of the skull in 1925, and {percents[50]}% in 2025."

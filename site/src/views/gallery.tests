@@ -1,12 +1,10 @@
 import test_tabs { BrowserTab, css }
 import ../rules/anatomy { measure }
-import ../rules/helpers { book_of, classic, club_of, rescued, welcomed }
+import ../rules/helpers { book_of, classic, club_of, no_excess_in_1965, rescued, welcomed }
 import ../rules/phrases { Phrase }
 import ../visits { open_club, room_of }
 
 with test_tabs
-
-const repented: List<Amendment?> = [none, none, :reword(:shorter_nose, :no_excess), none, none]
 
 // The troubles and recoveries below a portrait.
 fn plaque_of(tab: BrowserTab, name: Str) -> List<Text> {
@@ -16,8 +14,8 @@ fn plaque_of(tab: BrowserTab, name: Str) -> List<Text> {
 }
 
 test "the gallery has a champion for each decade up to the floor that's being visited" {
-  tab = open_club(club_of([:shorter_nose], repented))
-  book = book_of([:shorter_nose], repented)
+  tab = open_club(club_of([:shorter_nose], no_excess_in_1965))
+  book = book_of([:shorter_nose], no_excess_in_1965)
   tab.click("Portrait gallery")
   expect tab.count(css(".gallery > ol .painting")) == 11
   tab.click("1945")
@@ -37,8 +35,8 @@ test "all the portraits are painted to one scale, which the largest dog fits" {
 }
 
 test "the plaques record the exaggeration, the trouble, the amendment and the recovery" {
-  tab = open_club(club_of([:shorter_nose], repented))
-  body = book_of([:shorter_nose], repented).at(2).champion().body
+  tab = open_club(club_of([:shorter_nose], no_excess_in_1965))
+  body = book_of([:shorter_nose], no_excess_in_1965).at(2).champion().body
   percent = measure(body, :muzzle) * 100 / measure(body, :skull)
   tab.click("Portrait gallery")
   expect tab.texts(css(".gallery > ol .exaggerations"))[0] == "A dog, as found."
@@ -65,7 +63,7 @@ test "the plaque of the stop that outcrossed names the sire, below its amendment
 }
 
 test "a nose that comes back by small steps is recorded as less extreme" {
-  tab = open_club(club_of(classic, repented, seed: 18))
+  tab = open_club(club_of(classic, no_excess_in_1965, seed: 18))
   tab.click("Portrait gallery")
 
   // From 1965, it's 300, 231, 185, 161, 137, 105 and 100 levels short of the foundation stock's.
@@ -74,8 +72,8 @@ test "a nose that comes back by small steps is recorded as less extreme" {
 }
 
 test "a recovery gives the proportion as it now is" {
-  tab = open_club(club_of([:shorter_nose], repented))
-  sitters = portraits(book_of([:shorter_nose], repented).generations)
+  tab = open_club(club_of([:shorter_nose], no_excess_in_1965))
+  sitters = portraits(book_of([:shorter_nose], no_excess_in_1965).generations)
   body = sitters.first_where(it => it.cured.has(:smothered))?.dog.body else panic("no recovery")
   percent = measure(body, :fold) * 100 / measure(body, :muzzle)
   tab.click("Portrait gallery")
@@ -84,7 +82,7 @@ test "a recovery gives the proportion as it now is" {
 }
 
 test "a recovery says what from" {
-  tab = open_club(club_of([:shorter_nose], repented))
+  tab = open_club(club_of([:shorter_nose], no_excess_in_1965))
   tab.click("Portrait gallery")
   expect tab.texts(css(".gallery > ol > li:has(.cured) figcaption"))
     == ["Edith XII, 1995", "Philippa XV, 2015"]

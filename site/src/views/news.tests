@@ -1,13 +1,11 @@
 import test_tabs { BrowserTab, css }
 import ../rules/helpers {
-  book_for, book_of, classic, club_of, farm_males, outcrossed, shunned, trace_of_the_farm, welcomed,
+  book_for, book_of, classic, club_of, farm_males, no_excess_in_1965, outcrossed, shunned,
+  trace_of_the_farm, welcomed,
 }
-import ../rules/standard { Amendment }
 import ../visits { open_club }
 
 with test_tabs
-
-const repented: List<Amendment?> = [none, none, :reword(:shorter_nose, :no_excess)]
 
 fn news(tab: BrowserTab) -> List<Text> {
   reasons = tab.texts(css(".news li .hint"))
@@ -44,7 +42,7 @@ test "the news goes by the standard as it was amended" {
 }
 
 test "“nothing to excess” is named for each change back toward a farm dog" {
-  tab = open_club(club_of([:shorter_nose], repented, seed: 2))
+  tab = open_club(club_of([:shorter_nose], no_excess_in_1965[..3], seed: 2))
   listed = [
     "higher ear set", "smaller head", "more markings", "shorter legs", "larger size",
     "smaller eyes", "tighter skin", "longer nose",
@@ -53,13 +51,13 @@ test "“nothing to excess” is named for each change back toward a farm dog" {
 }
 
 test "a trait that passes the farm dog's and ends farther from it was only dragged along" {
-  tab = open_club(club_of([:shorter_nose], repented + [none, none]))
+  tab = open_club(club_of([:shorter_nose], no_excess_in_1965))
   expect news(tab)
     == ["longer nose: Rewarded by “nothing to excess”.", "smaller eyes: Dragged along by the nose."]
 }
 
 test "“nothing to excess” shares the credit with the other clauses" {
-  tab = open_club(club_of(classic, repented))
+  tab = open_club(club_of(classic, no_excess_in_1965[..3]))
   expect news(tab) == [
     "longer back: Rewarded by “a level back”.",
     "longer nose: Rewarded by “nothing to excess” and “legs in proportion”.",
