@@ -5,7 +5,9 @@ import { classic, clubOf, inChromium } from "./support/browser.mjs";
 import { marks, outlines, states, words } from "./support/pixels.mjs";
 
 const amendment = { reword: ["shorter_nose", "easy_breath"] };
-const repented = clubOf(classic, [{}, {}, {}, { amendment }]);
+
+// This club is in 2005, with Clover XIV in the ring and five charts in the gallery.
+const amendedIn1985 = clubOf(classic, [{}, {}, {}, { amendment }]);
 
 // These dogs are the darkest that there can be, and they have troubles and farm blood.
 const crossbred =
@@ -49,19 +51,22 @@ await inChromium(async (tab, expect) => {
     expectAll(await marks(tab, `${selector} .dog`), 3, broadly);
   }
 
-  async function visitTheTicketsClub() {
-    await tab.open({ club: repented });
+  async function expectChosenNamesPlain() {
     const chosen = await words(tab, "[aria-selected=true], .lineup [aria-pressed=true] .name");
     expect(chosen.map((it) => it.name).join() === "Show ring,Clover XIV", "wrong words chosen");
     expectAll(chosen, 4.5);
+  }
 
+  async function expectRepeatedDogsShaded() {
     await tab.click("Stud book");
     const sitters = await states(tab, ".pedigree button", "class", "plain");
     const shaded = sitters.filter((it) => broadly(it) >= 3).map((it) => it.name);
     const olives = shaded.filter((name) => name === "Olive XIII").length;
     expect(olives === 4, `${theme}: Olive XIII is shaded ${olives} times`);
     expect(!shaded.includes("Dudley XIII"), `${theme}: Dudley XIII is shaded`);
+  }
 
+  async function expectChartsPlain() {
     await tab.click("Portrait gallery");
     expectAll(await words(tab, ".trend svg"), 4.5);
     expectAll(await marks(tab, ".trend .course"), 3);
@@ -70,8 +75,10 @@ await inChromium(async (tab, expect) => {
     expect(unsound.length === 5, "there aren't five charts");
     expectAll(unsound, 3);
     expectAll(unsound, 1.5, broadly);
+  }
 
-    // The page's clock stops when the doors have shut, and the ride with it.
+  // The page's clock stops when the doors have shut, and the ride with it.
+  async function expectDoorsToHideTheFloor() {
     await tab.click("Show ring");
     await tab.run(() => {
       const start = window.setTimeout;
@@ -90,7 +97,7 @@ await inChromium(async (tab, expect) => {
     await tab.click("a level back");
     await expectPlain("main");
 
-    await tab.open({ club: repented, proposal: { add: "merry_tail" }, outcross: 2 });
+    await tab.open({ club: amendedIn1985, proposal: { add: "merry_tail" }, outcross: 2 });
     await expectPlain("main", ".shift .arrow", ".caliper", ".finding svg");
     await expectFocusPlain();
     await tab.click("Amend instead");
@@ -120,7 +127,11 @@ await inChromium(async (tab, expect) => {
   for (theme of ["dark", "light"]) {
     // The window is tall enough for the whole of any room.
     await tab.setDevice({ width: 1280, height: 2800, theme });
-    await visitTheTicketsClub();
+    await tab.open({ club: amendedIn1985 });
+    await expectChosenNamesPlain();
+    await expectRepeatedDogsShaded();
+    await expectChartsPlain();
+    await expectDoorsToHideTheFloor();
     await visitEveryScreen();
   }
 });
