@@ -1,13 +1,77 @@
-// A ride is saved 700 ms after it's asked for, which leaves time for another tab to get in first.
 import test_tabs { BrowserTab, css, open_tab, wait }
 import ./rules/helpers { book_of, classic, club_of }
 import ./rules/names { name_of }
-import ./visits { carry, clauses, current_year, open_club, record_of, save_elsewhere, start_over }
+import ./visits {
+  carry, clauses, current_year, open_club, record_of, ride_to, save_elsewhere, start_over,
+}
 
 with test_tabs
 
 fn lineup(tab: BrowserTab) -> List<Text> { tab.texts(css(".lineup .name")) }
 
+test "signing the standard starts a ride past each champion, to 1945" {
+  tab = open_tab("/")
+  tab.click("a shorter nose")
+  tab.click("Sign it, and step into the elevator")
+  expect tab.texts(css(".passing")) == ["Champion of 1925"]
+  wait(700ms + 5 * 300ms + 100ms)
+  expect tab.texts(css(".passing")) == ["Champion of 1935"]
+  wait(3s)
+  expect tab.count(css(".elevator")) == 0 and current_year(tab) == "1945"
+  expect tab.is_focused(css(".ring h2"))
+}
+
+test "the century ends at 2025" {
+  tab = open_club(club_of(classic, [none]))
+  for year in [1965, 1985, 2005, 2025] {
+    expect tab.is_disabled("{year}")
+    ride_to(tab, year)
+    expect current_year(tab) == "{year}"
+  }
+
+  expect not tab.has_text(css("main"), "Ride up")
+}
+
+test "a ride can be cut short, by the button or by Escape, and still goes one floor" {
+  tab = open_club(club_of(classic, [none]))
+  tab.click("Ride up to 1965")
+  tab.click("Skip ahead")
+  wait(1500ms)
+  expect tab.count(css(".elevator")) == 0 and current_year(tab) == "1965"
+  tab.click("Ride up to 1985")
+  tab.press("escape")
+  wait(1500ms)
+  expect tab.count(css(".elevator")) == 0 and current_year(tab) == "1985"
+}
+
+test "a reload in the middle of a ride comes out at the next floor" {
+  tab = open_club(club_of(classic, [none]))
+  tab.click("Ride up to 1965")
+  wait(2s)
+  tab.reload()
+  expect current_year(tab) == "1965"
+}
+
+test "two tabs that set off together go up one floor between them" {
+  first = open_club(club_of(classic, [none]))
+  second = open_tab("/")
+  first.click("Ride up to 1965")
+  wait(200ms)
+  second.click("Ride up to 1965")
+  wait(5s)
+  expect current_year(first) == "1965" and current_year(second) == "1965"
+}
+
+test "the elevator still goes up when nothing can be saved" {
+  tab = open_club(club_of(classic, [none]))
+  tab.set_storage_full(true)
+  for year in [1965, 1985] {
+    ride_to(tab, year)
+    expect current_year(tab) == "{year}"
+  }
+}
+
+// A ride is saved 700 ms after it's asked for, which leaves time for another tab to get in first.
 test "a ride can't overwrite the generations that another tab has just recorded" {
   tabs = [open_club(club_of(classic, [none])), open_tab("/"), open_tab("/")]
   for i, words in ["a merry tail", "a rich color", "room to breathe"] {

@@ -1,21 +1,11 @@
-import ./helpers { century_of, classic, club_of, forged_clubs, outcrossed }
+import ./helpers { classic, club_of, forged_clubs, outcrossed }
 import ./phrases { Phrase }
-import ./traits { Trait }
 
 test "a club reads back from its saved form, with the same dogs" {
   amended = club_of(classic, [none, :reword(:shorter_nose, :easy_breath)])
   club = each(amended, outcrossed(amended, 1945, sire: 4))
   again = json.decode<Club>(json.encode(club))
   expect again == club and again.studbook()?.generations == club.studbook()?.generations
-}
-
-// If this fails, a change to the rules has rewritten breeds that people have kept.
-// saved_breeds.tests pins the rest.
-test "a given club always ends with the same champion" {
-  champion = century_of(classic).at(5).champion()
-  expect champion.id.entry == 9
-  expect Trait.all.map(trait => champion.genes.level(trait))
-    == [176, 80, 416, 445, 270, 286, 368, 0, 928, 30, 516, 307, 5, 458, 186, 180]
 }
 
 test "a record that no player could have made has no stud book" {

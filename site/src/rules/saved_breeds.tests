@@ -7,7 +7,7 @@ import ./anatomy { Part, measure }
 import ./farm { Farm }
 import ./generations { Generation }
 import ./health { Ailment, examine }
-import ./helpers { book_for, book_of, classic, welcomed }
+import ./helpers { book_for, book_of, century_of, classic, welcomed }
 import ./phrases { Phrase, mark }
 import ./standard { Amendment }
 import ./studbook { Studbook }
@@ -98,6 +98,13 @@ test "a club with every kind of amendment breeds the century that it always has"
     :add(:no_excess),
   ]
   expect book_checksum(book_of(classic, amendments, seed: 4000000000)) == 3643292031
+}
+
+test "a given club always ends with the same champion" {
+  champion = century_of(classic).at(5).champion()
+  expect champion.id.entry == 9
+  expect Trait.all.map(trait => champion.genes.level(trait))
+    == [176, 80, 416, 445, 270, 286, 368, 0, 928, 30, 516, 307, 5, 458, 186, 180]
 }
 
 test "the farm breeds the dogs that it always has, and so does a club that outcrosses" {

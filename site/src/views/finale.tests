@@ -142,22 +142,3 @@ test "four portraits are hung at one size, in a window of any width" {
     expect not tab.overflows_horizontally(css("html"))
   }
 }
-
-test "a chart's line is in the shade for just the champions that had the trouble" {
-  tab = open_club(club_of(classic, in_time))
-  percents =
-    book_of(classic, in_time).generations.map(it => proportion(it.champion().body, :flat_face))
-  tab.click("Portrait gallery")
-  expect tab.texts(css(".trend figcaption span"))[0]
-    == "The muzzle was {percents[0]}% of the skull in 1925, and {percents[50]}% in 2025."
-
-  shade = tab.attribute(css(".trend:first-child .unsound"), "y")?.to_float() else panic("no shade")
-  line = tab.attribute(css(".trend:first-child .course"), "d") else panic("no line")
-  depths = line.split('L').list().map(at => at.cut(' ').1?.to_float() else panic("no point"))
-  expect depths.map(y => y > shade + 0.1) == percents.map(percent => percent < 40)
-
-  // The amendments of 1965 and 1985 are two fifths and three fifths of the way along.
-  expect tab.count(css(".trend:first-child .amended")) == 2
-  expect tab.attribute(css(".trend:first-child .unsound + .amended"), "d")?.starts_with("M96")
-    == true
-}

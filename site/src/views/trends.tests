@@ -1,6 +1,7 @@
 import test_tabs { BrowserTab, css }
 import ../rules/club { Club }
-import ../rules/helpers { classic, club_of, outcrossed, rescued }
+import ../rules/health { proportion }
+import ../rules/helpers { book_of, classic, club_of, in_time, outcrossed, rescued }
 import ../visits { is_inside, open_club }
 
 with test_tabs
@@ -12,6 +13,24 @@ fn open_gallery(club: Club) -> BrowserTab {
 }
 
 fn key_to_charts(tab: BrowserTab) -> Text { tab.texts(css(".gallery > p"))[1] }
+
+test "a chart's line is in the shade for just the champions that had the trouble" {
+  tab = open_gallery(club_of(classic, in_time))
+  percents =
+    book_of(classic, in_time).generations.map(it => proportion(it.champion().body, :flat_face))
+  expect tab.texts(css(".trend figcaption span"))[0]
+    == "The muzzle was {percents[0]}% of the skull in 1925, and {percents[50]}% in 2025."
+
+  shade = tab.attribute(css(".trend:first-child .unsound"), "y")?.to_float() else panic("no shade")
+  line = tab.attribute(css(".trend:first-child .course"), "d") else panic("no line")
+  depths = line.split('L').list().map(at => at.cut(' ').1?.to_float() else panic("no point"))
+  expect depths.map(y => y > shade + 0.1) == percents.map(percent => percent < 40)
+
+  // The amendments of 1965 and 1985 are two fifths and three fifths of the way along.
+  expect tab.count(css(".trend:first-child .amended")) == 2
+  expect tab.attribute(css(".trend:first-child .unsound + .amended"), "d")?.starts_with("M96")
+    == true
+}
 
 test "a caption reads on from a percentage or a multiple, to either" {
   tab = open_gallery(club_of(classic, [none, none, none, none, none]))
