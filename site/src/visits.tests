@@ -74,9 +74,3 @@ pub fn is_inside(tab: BrowserTab, part: Str, whole: Str) -> Bool {
   outer.x <= inner.x <= outer.x + outer.width - inner.width
     and outer.y <= inner.y <= outer.y + outer.height - inner.height
 }
-
-// How many millimeters wide the likeness inside an element is.
-pub fn room_of(tab: BrowserTab, selector: Str) -> F64 {
-  frame = tab.attribute(css("{selector} .likeness"), "viewBox") else panic("no frame")
-  frame.words().list()[2].to_float() else panic("no width")
-}

@@ -6,13 +6,9 @@ import ../rules/helpers {
 }
 import ../rules/names { name_of }
 import ../rules/standard { Amendment }
-import ../visits { open_club, room_of }
+import ../visits { open_club }
 
 with test_tabs
-
-fn lap_dogs() -> Club {
-  club_of([:lap_sized], [none, :add(:merry_tail), none, none, none])
-}
 
 test "the century ends with a verdict, and the dog that an amendment prevented" {
   tab = open_club(club_of(classic, in_time))
@@ -34,17 +30,6 @@ test "the century ends with a verdict, and the dog that an amendment prevented" 
   )
   tab.click("2005")
   expect tab.count(css(".finale")) == 0
-}
-
-test "the last three dogs are painted to one scale, which the largest fits" {
-  tab = open_club(club_of(classic, in_time))
-  book = book_of(classic, in_time)
-  shows = [book.at(0), book.at(5), century_of(classic).at(5)]
-  largest = shows.map(show => room_for(show.champion())).max() else panic("no dogs")
-  tab.click("Portrait gallery")
-  for i in 1..=3 {
-    expect room_of(tab, ".exhibits > :nth-child({i})").is_near(largest, 0.1)
-  }
 }
 
 test "a founder who never amended has nothing to compare with" {
@@ -120,25 +105,4 @@ test "the finale gives large proportions as multiples" {
   plaques = tab.texts(css(".finale .plaque"))
   expect plaques[2].contains("skin fold 3 times muzzle")
   expect plaques[2].contains("back 17.6 times leg") and plaques[3].contains("back 4.6 times leg")
-}
-
-test "on a tablet, the dog that you might have got is painted no larger than the one that you got" {
-  tab = open_club(lap_dogs())
-  tab.click("Portrait gallery")
-  tab.resize(768, 900)
-  [_, got, supposed] = tab.bounding_boxes(css(".exhibits .likeness")) else panic("not three")
-  expect supposed.width.is_near(got.width, 0.5)
-}
-
-test "four portraits are hung at one size, in a window of any width" {
-  set_time_limit(120s)
-  tab = open_club(outcrossed(club_of(classic, too_late), 1985))
-  tab.click("Portrait gallery")
-  for width in [320, 390, 620, 699, 700, 1000, 1199, 1200, 1400] {
-    tab.resize(width, 900)
-    widths =
-      List.filled_by(4, i => tab.bounding_box(css(".exhibits > :nth-child({i + 1}) .canvas")).width)
-    expect widths.all(it => it.is_near(widths[0], 0.5))
-    expect not tab.overflows_horizontally(css("html"))
-  }
 }

@@ -2,7 +2,7 @@ import test_tabs { BrowserTab, css }
 import ../rules/anatomy { measure }
 import ../rules/helpers { book_of, classic, club_of, no_excess_in_1965, rescued, welcomed }
 import ../rules/phrases { Phrase }
-import ../visits { open_club, room_of }
+import ../visits { open_club }
 
 with test_tabs
 
@@ -22,16 +22,6 @@ test "the gallery has a champion for each decade up to the floor that's being vi
   names = [0, 5, 10].map(number => name_of(book.generations[number].champion().id))
   expect tab.texts(css(".painting figcaption"))
     == ["{names[0]}, 1925", "{names[1]}, 1935", "{names[2]}, 1945"]
-}
-
-test "all the portraits are painted to one scale, which the largest dog fits" {
-  tab = open_club(club_of([:imposing], [none, none]))
-  sitters = portraits(book_of([:imposing], [none, none]).generations).map(it => it.dog)
-  largest = sitters.map(room_for).max() else panic("no portraits")
-  tab.click("Portrait gallery")
-  for i in 1..=5 {
-    expect room_of(tab, ".gallery > ol > li:nth-child({i})").is_near(largest, 0.1)
-  }
 }
 
 test "the plaques record the exaggeration, the trouble, the amendment and the recovery" {

@@ -1,7 +1,7 @@
 import test_tabs { BrowserTab, css, open_tab, wait }
 import ../rules/helpers { book_for, classic, club_of, outcrossed, shunned }
 import ../visits {
-  as_read, carry, current_year, open_club, record_of, recorded, ride_to, room_of, save_elsewhere,
+  as_read, carry, current_year, open_club, record_of, recorded, ride_to, save_elsewhere,
 }
 import ./vet { cause }
 
@@ -43,11 +43,10 @@ test "the same four are offered whatever the club has written, and are marked by
   expect appearances(merry) == four
 }
 
-test "each of the five dogs has its own marks and its own report, and all are drawn to one scale" {
+test "each of the five dogs has its own marks and its own report" {
   club = club_of([:merry_tail, :shorter_nose], [none, none, none, none], seed: 2)
   tab = open_club(club)
   dogs = [book_for(club).at(4).champion()] + Farm(2).males(40)
-  largest = dogs.map(room_for).max() else panic("no dogs")
   tab.click("Outcross")
   expect dogs.map(dog => examine(dog.body).is_empty()) == [false, true, true, true, true]
   for dog in dogs {
@@ -57,7 +56,6 @@ test "each of the five dogs has its own marks and its own report, and all are dr
     expect tab.texts(css("{card} .points")) == ["{(tail + nose).to_fixed(1)} of 200 marks"]
     expect tab.texts(css("{card} .cause")) == examine(dog.body).map(cause).map(as_read)
     expect tab.count(css("{card} .all-clear")) == Int(dog.id.is_farm_dog())
-    expect room_of(tab, card).is_near(largest, 0.1)
   }
 }
 

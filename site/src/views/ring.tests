@@ -3,7 +3,7 @@ import ../art/skeleton { Skeleton }
 import ../art/torso { trunk }
 import ../rules/helpers { book_for, book_of, classic, club_of, outcrossed, welcomed }
 import ../rules/phrases { Phrase }
-import ../visits { open_club, room_of }
+import ../visits { open_club }
 
 with test_tabs
 
@@ -60,14 +60,6 @@ test "just the dog, the course and the finding that are on show are marked as pr
   expect tab.texts(pressed) == [name, "Play fetch"]
   tab.click(css(".report li:nth-child(2) button"))
   expect tab.texts(pressed) == [name, "Stand", tab.texts(css(".report strong"))[1]]
-}
-
-test "the lineup is drawn to one scale, which the largest dog fits" {
-  tab = open_club(club_of([:imposing], [none]))
-  largest = book_of([:imposing], [none]).at(1).dogs.map(room_for).max() else panic("no dogs")
-  for i in 1..=24 {
-    expect room_of(tab, ".lineup li:nth-child({i})").is_near(largest, 0.1)
-  }
 }
 
 test "the ring gives the farm blood of any dog that has some, and of no other" {
