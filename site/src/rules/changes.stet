@@ -25,14 +25,8 @@ pub fn changes(
   standard: Standard,
   has_new_blood: Bool = false,
 ) -> List<Change> {
-  // What "nothing to excess" asks for is never called unasked for or dragged along.
-  claim every change in result {
-    if standard.clauses.has(:no_excess) and change.is_toward_farm_dog() {
-      change.reason is :rewarded(_)
-    }
-  }
-
-  // It's named for all of those changes, and for no other.
+  // "Nothing to excess" is named for just the changes that it asks for. Only a rewarded change
+  // names a clause, so none of those is called unasked for or dragged along.
   claim every change in result {
     change.reason.names(:no_excess)
       == (standard.clauses.has(:no_excess) and change.is_toward_farm_dog())
