@@ -1,7 +1,7 @@
 // The question that comes before a stud book is thrown away.
 import widgets/dialog
+import ./rules/calendar { year_at }
 import ./rules/club { Club }
-import ./rules/studbook { year_at }
 
 // Asks whether `own` may make way for a friend's club, or with none, for a fresh start.
 pub fn may_discard(own: Club, other: Club?) -> Bool {

@@ -1,7 +1,8 @@
 // Which floor the player is on, and the ride from one to the next.
+import ./rules/calendar { Floor, generations_per_ride }
 import ./rules/club { Club }
 import ./rules/dogs { Dog }
-import ./rules/studbook { Floor, Studbook, generations_per_ride }
+import ./rules/studbook { Studbook }
 import ./state
 
 // These match the animations in elevator.css.

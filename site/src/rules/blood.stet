@@ -1,7 +1,8 @@
 // Farm blood, as the page reports it.
-import ./dogs { Dog, dogs_per_generation, last_generation, lines_behind }
+import ./calendar { Floor, generation_at, last_generation }
+import ./dogs { Dog, dogs_per_generation, lines_behind }
 import ./generations { Generation }
-import ./studbook { Floor, Studbook, generations_per_ride }
+import ./studbook { Studbook }
 
 const most_lines = dogs_per_generation << last_generation
 
@@ -56,11 +57,11 @@ pub fn legacy_at(book: Studbook, floor: Floor) -> Legacy? {
   made = try book.outcross
   if floor <= made.floor { return none }
   if average_blood(book.at(floor)) is some(blood) { return :remains(blood) }
-  for number in made.floor * generations_per_ride + 1..floor * generations_per_ride {
+  for number in generation_at(made.floor) + 1..generation_at(floor) {
     if average_blood(book.generations[number]) is none { return :bred_out(number) }
   }
 
-  :bred_out(floor * generations_per_ride)
+  :bred_out(generation_at(floor))
 }
 
 // The outcross was made at the stop before this one, and some of its blood remains.

@@ -1,8 +1,8 @@
+import ./calendar { year_at }
 import ./dogs { DogId }
 import ./helpers { book_for, club_of, outcrossed }
 import ./phrases { Phrase }
 import ./standard { Amendment }
-import ./studbook { year_at }
 
 test "farm blood is shown to the nearest percent, with halves up, and never as 0%" {
   shares = [

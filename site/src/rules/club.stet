@@ -1,9 +1,10 @@
 // All that the player has decided. This is what's saved, since the stud book follows from it.
 import json { Json }
+import ./calendar { Floor, top_floor }
 import ./dogs { Entry }
 import ./phrases { Topic }
 import ./standard { Amendment, Standard }
-import ./studbook { Floor, Studbook, follows, in_force_after, top_floor }
+import ./studbook { Studbook, follows, in_force_after }
 
 pub const max_name_length = 30
 

@@ -1,13 +1,11 @@
 // A dog, and how it comes by its genes.
 import random { Rng }
+import ./calendar { last_generation }
 import ./farm_stock { farm_genes_are_sound }
 import ./health { Ailment, suffers_from }
 import ./traits { Level, Trait, Traits, express, top_level }
 
 pub const dogs_per_generation = 24
-
-// This one is born in 2025.
-pub const last_generation = 50
 
 // A dog's number within its generation, in order of birth.
 pub type Entry = Int where 0 <= it < dogs_per_generation

@@ -1,6 +1,7 @@
 // The foundation stock's other descendants, whom nobody has judged or improved.
 import random { Rng }
-import ./dogs { Dog, DogId, Entry, is_puppy_of, last_generation, puppy }
+import ./calendar { last_generation }
+import ./dogs { Dog, DogId, Entry, is_puppy_of, puppy }
 import ./generations { sexes_alternate }
 import ./studbook { foundation_stock }
 import ./traits { Trait }

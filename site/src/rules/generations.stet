@@ -1,6 +1,7 @@
 // One generation of the breed: the show at which it's judged, and the puppies that follow.
 import random { Rng }
-import ./dogs { Dog, DogId, dogs_per_generation, founder, is_puppy_of, last_generation, puppy }
+import ./calendar { last_generation }
+import ./dogs { Dog, DogId, dogs_per_generation, founder, is_puppy_of, puppy }
 import ./phrases { mark }
 import ./standard { Standard }
 

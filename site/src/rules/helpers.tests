@@ -1,9 +1,10 @@
 // Clubs for tests to use.
+import ./calendar { first_year }
 import ./club { Club, Ride }
 import ./dogs { Entry }
 import ./phrases { Phrase }
 import ./standard { Amendment, Standard }
-import ./studbook { Studbook, first_year }
+import ./studbook { Studbook }
 
 // The three phrases in the brief.
 pub const classic: List<Phrase> = [:shorter_nose, :level_back, :legs_in_proportion]

@@ -1,21 +1,10 @@
 // The whole record of a breed, which only ever grows.
 import random { Rng }
+import ./calendar { Floor, generation_at, generations_per_ride, top_floor }
 import ./dogs { Dog, DogId, Entry, dogs_per_generation, founder }
 import ./farm { Farm, dogs_per_farm_generation, is_farm_male }
 import ./generations { Generation, descends_from, is_bred_from_winners }
 import ./standard { Amendment, Standard, is_amended_by }
-
-pub const first_year = 1925
-pub const years_per_generation = 2
-pub const generations_per_ride = 10
-pub const top_floor = 5
-
-// The elevator's stops. The ground floor is the year in which the club was founded.
-pub type Floor = Int where 0 <= it <= top_floor
-
-pub fn year_of(generation: Int) -> Int { first_year + generation * years_per_generation }
-
-pub fn year_at(floor: Int) -> Int { year_of(floor * generations_per_ride) }
 
 // The stop at which a farm dog was brought in, and the farm that his pedigree runs through.
 pub data Outcross { floor: Floor, sire: Dog, farm: Farm }
@@ -124,7 +113,7 @@ pub fn Studbook.ride(edit self, amendment: Amendment?, outcross: Entry? = none) 
   if outcross is some(entry) {
     if not @offers(entry) { return false }
     farm = Farm(@seed)
-    sire = farm.generations[@floor * generations_per_ride][entry]
+    sire = farm.generations[generation_at(@floor)][entry]
     farm_sire = sire
     @outcross = Outcross { floor: @floor, sire, farm }
   }
@@ -154,7 +143,7 @@ pub fn Studbook.at(self, floor: Floor) -> read Generation {
   require floor <= @floor
   claim result.number == 10 * floor and result == @generations[result.number]
 
-  @generations[floor * generations_per_ride]
+  @generations[generation_at(floor)]
 }
 
 // The farm's dogs come into the record with the outcross.

@@ -2,14 +2,13 @@
 import icons { Icon }
 import widgets/dialog
 import ../elevator
+import ../rules/calendar { Floor, top_floor, year_at, years_per_generation }
 import ../rules/club { Club }
 import ../rules/dogs { DogId, Entry }
 import ../rules/names { name_of }
 import ../rules/phrases { Phrase, Topic }
 import ../rules/standard { Amendment, Standard, max_clauses }
-import ../rules/studbook {
-  Floor, Studbook, in_force_after, top_floor, year_at, years_per_generation,
-}
+import ../rules/studbook { Studbook, in_force_after }
 import ../state
 import ./outcrossing { Farmyard, SireRider }
 import ./phrase_book { PhraseBook }

@@ -1,10 +1,11 @@
 // The end of the century: where the breed began, where it ended, and where it might have.
 import ../art/figure { room_for }
+import ../rules/calendar { top_floor, year_at }
 import ../rules/club { Club }
 import ../rules/dogs { Dog, dogs_per_generation }
 import ../rules/health { examine }
 import ../rules/hindsight { sound_count, verdict_on }
-import ../rules/studbook { Studbook, top_floor, year_at }
+import ../rules/studbook { Studbook }
 import ./gallery { Ailing, Painting }
 
 data Exhibit { key title: Text, dog: Dog }

@@ -1,6 +1,9 @@
 // The portrait gallery, up to the floor that the player is on.
 import icons { Icon }
 import ../art/figure { Likeness, room_for }
+import ../rules/calendar {
+  Floor, first_year, generation_at, generations_per_ride, top_floor, year_of,
+}
 import ../rules/club { Club }
 import ../rules/dogs { Dog, DogId }
 import ../rules/health { Ailment, Trouble, complaint }
@@ -8,14 +11,14 @@ import ../rules/names { name_of }
 import ../rules/portraits { Portrait, portraits }
 import ../rules/ratios { Ratio, ratio_in, ratio_of }
 import ../rules/standard { Amendment }
-import ../rules/studbook { Floor, Studbook, first_year, generations_per_ride, top_floor, year_of }
+import ../rules/studbook { Studbook }
 import ./amending { wording }
 import ./finale { Finale }
 import ./outcrossing { outcross_wording }
 import ./trends { Trends }
 
 pub view Gallery(club: Club, book: Studbook, floor: Floor) {
-  live history = book.generations[..=floor * generations_per_ride].list()
+  live history = book.generations[..=generation_at(floor)].list()
   live hung = portraits(@history)
   live room = @hung.map(it => room_for(it.dog)).max()
 

@@ -3,9 +3,10 @@ import icons { Icon }
 import widgets/tabs
 import ../consent
 import ../elevator
+import ../rules/calendar { Floor }
 import ../rules/club { Club }
 import ../rules/dogs { Entry }
-import ../rules/studbook { Floor, Studbook }
+import ../rules/studbook { Studbook }
 import ../sharing
 import ../state
 import ./amending { Onward }

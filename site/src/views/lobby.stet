@@ -3,10 +3,11 @@ import icons { Icon }
 import random
 import ../art/figure { Figure }
 import ../drafting
+import ../rules/calendar { first_year }
 import ../rules/club { BreedName, Club, founding_topics, max_name_length }
 import ../rules/phrases { Phrase }
 import ../rules/standard { Standard, max_clauses }
-import ../rules/studbook { first_year, foundation_stock }
+import ../rules/studbook { foundation_stock }
 import ./phrase_book { PhraseBook }
 
 const suggested_names: List<BreedName> = [

@@ -1,7 +1,8 @@
 // What the twenty years since the last stop have done to the breed.
 import ../rules/blood { Legacy, has_new_blood, legacy_at }
+import ../rules/calendar { Floor, year_at, year_of }
 import ../rules/changes { Reason, changes, describe, typical }
-import ../rules/studbook { Floor, Studbook, year_at, year_of }
+import ../rules/studbook { Studbook }
 
 pub view News(book: Studbook, floor: Floor) {
   live found = changes(

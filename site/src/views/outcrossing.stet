@@ -1,6 +1,7 @@
 // The century's one outcross: the farm's four males, and the record of the one who's chosen.
 import widgets/dialog
 import ../art/figure { Likeness, room_for }
+import ../rules/calendar { year_of }
 import ../rules/dogs { Dog, DogId, Entry }
 import ../rules/farm { Farm }
 import ../rules/generations { Generation }
@@ -8,7 +9,6 @@ import ../rules/health { examine }
 import ../rules/names { name_of }
 import ../rules/phrases { full_marks, mark, marks_text }
 import ../rules/standard { Standard }
-import ../rules/studbook { year_of }
 import ./ring { standing }
 import ./vet { Notes }
 

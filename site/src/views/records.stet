@@ -2,11 +2,12 @@
 import fields
 import extra/data_table
 import ../art/figure { Likeness }
+import ../rules/calendar { year_of }
 import ../rules/dogs { DogId, Entry, dogs_per_generation }
 import ../rules/names { name_of }
 import ../rules/pedigrees { founders_behind, pedigree, puppy_count }
 import ../rules/phrases { marks_text }
-import ../rules/studbook { Studbook, year_of }
+import ../rules/studbook { Studbook }
 import ./ring { FarmBlood, standing }
 
 const pedigree_depth = 3

@@ -3,7 +3,9 @@ import widgets/dialog
 import ../art/figure { Likeness, room_for }
 import ../art/geometry { line, toward }
 import ../elevator { Journey }
-import ../rules/studbook { Floor, generations_per_ride, top_floor, year_at, year_of }
+import ../rules/calendar {
+  Floor, generation_at, generations_per_ride, last_generation, top_floor, year_at, year_of,
+}
 
 pub view Ride(journey: Journey) {
   live room = journey.champions.map(room_for).max()
@@ -29,14 +31,12 @@ pub view Ride(journey: Journey) {
 }
 
 // The needle sweeps from the left to the right over the century.
-fn needle_angle(generation: Int) -> F64 {
-  165.0 - 150.0 * F64(generation) / F64(top_floor * generations_per_ride)
-}
+fn needle_angle(generation: Int) -> F64 { 165.0 - 150.0 * F64(generation) / F64(last_generation) }
 
 view Dial(generation: Int) {
   <svg class="dial" viewBox="-200 -200 400 216" aria-hidden="true">
     <path class="face" d="M-192 8V0A192 192 0 0 1 192 0V8Z"/>
-    for tick in 0..=top_floor * generations_per_ride {
+    for tick in 0..=last_generation {
       is_floor = tick % generations_per_ride == 0
       angle = needle_angle(tick)
       <path
@@ -45,7 +45,7 @@ view Dial(generation: Int) {
       />
     }
     for floor in 0..=top_floor {
-      angle = needle_angle(floor * generations_per_ride)
+      angle = needle_angle(generation_at(floor))
       <text y="-150" transform="rotate({90.0 - angle})">{year_at(floor)}</text>
     }
     <path class="needle" d="M-7 0L0-124L7 0Z" style.rotate="{90.0 - needle_angle(generation)}deg"/>

@@ -1,11 +1,11 @@
 // A year's show: the dogs in their order, and one of them in the ring.
 import ../art/figure { Likeness, room_for }
 import ../rules/blood { blood_of }
+import ../rules/calendar { generations_per_ride, year_of }
 import ../rules/dogs { Dog, Entry }
 import ../rules/generations { Generation }
 import ../rules/health { Ailment, examine }
 import ../rules/names { name_of, ordinal }
-import ../rules/studbook { generations_per_ride, year_of }
 import ../rules/trials { Course }
 import ./stage { Standing }
 import ./trial { Attempt }

@@ -1,9 +1,9 @@
 // The standard that's in force at a show, with one dog's marks against it.
+import ../rules/calendar { year_of }
 import ../rules/dogs { Dog }
 import ../rules/generations { Generation }
 import ../rules/names { name_of }
 import ../rules/phrases { Phrase, Sizing, full_marks, mark, marks_text, reading, sizing }
-import ../rules/studbook { year_of }
 
 pub view Scorecard(show: Generation, dog: Dog, children: view()) {
   clauses = show.standard.clauses

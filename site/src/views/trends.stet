@@ -1,10 +1,10 @@
 // A chart of each proportion that has ever troubled a champion.
 import ../art/geometry { point }
+import ../rules/calendar { first_year, year_of }
 import ../rules/generations { Generation }
 import ../rules/health { Ailment, complaint }
 import ../rules/hindsight { Trend, trends }
 import ../rules/ratios { limit_of, ratio_in }
-import ../rules/studbook { first_year, year_of }
 
 const plot_width = 240.0
 const plot_height = 90.0

@@ -8,9 +8,9 @@ import ../art/hall { Hall, Judge }
 import ../art/head { Mouth }
 import ../art/skeleton { Skeleton }
 import ../art/torso { Gait }
+import ../rules/calendar { first_year }
 import ../rules/dogs { Dog }
 import ../rules/names { name_of }
-import ../rules/studbook { first_year }
 import ../rules/trials { Course, attempt }
 
 pub view Attempt(course: Course, dog: Dog, ghost: Dog?) {
