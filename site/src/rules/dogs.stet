@@ -55,8 +55,19 @@ pub proof fn lines_double(generation: Size) {
   claim lines_behind(0) == 1 and lines_behind(generation + 1) == 2 * lines_behind(generation)
 }
 
+// The dogs that a club with this seed begins with, whatever its standard.
+pub fn foundation_stock(seed: u32) -> List<Dog> {
+  var rng = random.new(seed)
+  draw_founders(edit rng)
+}
+
+// A stud book draws them with this, since it goes on to draw every litter from the same `rng`.
+pub fn draw_founders(edit rng: Rng) -> List<Dog> {
+  List.filled_by(dogs_per_generation, entry => founder(entry, edit rng))
+}
+
 // One of the foundation stock. These vary twice as much as a litter does.
-pub fn founder(entry: Entry, edit rng: Rng) -> Dog {
+fn founder(entry: Entry, edit rng: Rng) -> Dog {
   claim result.id == DogId { generation: 0, entry } and result.parents is none
 
   genes = Traits.from(trait => varied(trait.ordinary, 2 * trait.spread, edit rng))

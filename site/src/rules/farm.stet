@@ -1,9 +1,8 @@
 // The foundation stock's other descendants, whom nobody has judged or improved.
 import random { Rng }
 import ./calendar { last_generation }
-import ./dogs { Dog, DogId, Entry, is_puppy_of, puppy }
+import ./dogs { Dog, DogId, Entry, foundation_stock, is_puppy_of, puppy }
 import ./generations { sexes_alternate }
-import ./studbook { foundation_stock }
 import ./traits { Trait }
 
 pub const dogs_per_farm_generation = 8

@@ -1,7 +1,7 @@
 // One generation of the breed: the show at which it's judged, and the puppies that follow.
 import random { Rng }
 import ./calendar { last_generation }
-import ./dogs { Dog, DogId, dogs_per_generation, founder, is_puppy_of, puppy }
+import ./dogs { Dog, DogId, dogs_per_generation, draw_founders, is_puppy_of, puppy }
 import ./phrases { mark }
 import ./standard { Standard }
 
@@ -29,9 +29,7 @@ pub type Generation {
 pub fn Generation.founders(standard: Standard, edit rng: Rng) -> Generation {
   claim result.number == 0 and result.standard == standard and result.farm_sire is none
 
-  var dogs = List<Dog>()
-  for entry in 0..dogs_per_generation { dogs.push(founder(entry, edit rng)) }
-  Generation { number: 0, standard, dogs }
+  Generation { number: 0, standard, dogs: draw_founders(edit rng) }
 }
 
 pub fn Generation.points(self, dog: Dog) -> Int {

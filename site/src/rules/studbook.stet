@@ -1,7 +1,7 @@
 // The whole record of a breed, which only ever grows.
 import random { Rng }
 import ./calendar { Floor, generation_at, generations_per_ride, top_floor }
-import ./dogs { Dog, DogId, Entry, dogs_per_generation, founder }
+import ./dogs { Dog, DogId, Entry }
 import ./farm { Farm, dogs_per_farm_generation, is_farm_male }
 import ./generations { Generation, descends_from, is_bred_from_winners }
 import ./standard { Amendment, Standard, is_amended_by }
@@ -63,12 +63,6 @@ pub fn Studbook.new(seed: u32, standard: Standard) -> Studbook {
   var rng = random.new(seed)
   founders = Generation.founders(standard, edit rng)
   Studbook { seed, generations: [founders], floor: 0, rng }
-}
-
-// The dogs that a club with this seed begins with, whatever its standard.
-pub fn foundation_stock(seed: u32) -> List<Dog> {
-  var rng = random.new(seed)
-  List.filled_by(dogs_per_generation, entry => founder(entry, edit rng))
 }
 
 // The standard as it stands now.

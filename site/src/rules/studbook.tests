@@ -1,4 +1,5 @@
 import ./calendar { year_at, year_of }
+import ./dogs { foundation_stock }
 import ./health { examine }
 import ./helpers {
   book_for, book_of, century_of, classic, club_of, farm_males, outcrossed, shunned, standard_of,

@@ -5,9 +5,9 @@ import ../art/figure { Figure }
 import ../drafting
 import ../rules/calendar { first_year }
 import ../rules/club { BreedName, Club, founding_topics, max_name_length }
+import ../rules/dogs { foundation_stock }
 import ../rules/phrases { Phrase }
 import ../rules/standard { Standard, max_clauses }
-import ../rules/studbook { foundation_stock }
 import ./phrase_book { PhraseBook }
 
 const suggested_names: List<BreedName> = [
