@@ -29,7 +29,7 @@ pub fn changes(
   // names a clause, so none of those is called unasked for or dragged along.
   claim every change in result {
     change.reason.names(:no_excess)
-      == (standard.clauses.has(:no_excess) and change.is_toward_farm_dog())
+      == (standard.clauses.has(:no_excess) and change.is_toward_ordinary())
   }
 
   // Any other clause in force is named just when the change gains it 1.5 marks.
@@ -41,11 +41,11 @@ pub fn changes(
     }
   }
 
-  // New farm blood gets just those changes toward a farm dog that no clause is named for.
+  // New farm blood gets just those changes toward the ordinary that no clause is named for.
   claim every change in result {
     (change.reason is :came_in)
       == (has_new_blood
-        and change.is_toward_farm_dog()
+        and change.is_toward_ordinary()
         and every phrase: Phrase { not change.reason.names(phrase) })
   }
 
@@ -69,7 +69,7 @@ pub fn changes(
   })
 }
 
-spec fn Change.is_toward_farm_dog(self) -> Bool {
+spec fn Change.is_toward_ordinary(self) -> Bool {
   (@to - @trait.ordinary).abs() < (@from - @trait.ordinary).abs()
 }
 

@@ -38,7 +38,7 @@ fn moderated(before: Traits, after: Traits) -> List<(Trait, Reason)> {
   changes(before, after, standard_of([:no_excess])).map(change => (change.trait, change.reason))
 }
 
-test "a trait that passes the farm dog's is only rewarded if it ends nearer" {
+test "a trait that passes its ordinary level is only rewarded if it ends nearer" {
   (before, credited) = (ordinary().changing(:neck, 350), Reason.rewarded([:no_excess]))
   expect moderated(before, before.changing(:neck, 151)) == [(:neck, credited)]
   expect moderated(before, before.changing(:neck, 150)) == [(:neck, :unasked)]
@@ -51,21 +51,21 @@ test "a step back is rewarded even while “nothing to excess” gives the breed
   expect moderated(before, after) == [(:neck, :rewarded([:no_excess]))]
 }
 
-test "a trait that came nearer a farm dog's drags a linked one, even if it isn't listed itself" {
+test "a trait that came nearer the ordinary drags a linked one, even if it isn't listed itself" {
   before = ordinary().changing(:muzzle, 280)
   after = before.changing(:eyes, 200)
   expect moderated(before, after.changing(:muzzle, 320)) == [(:eyes, :dragged(:muzzle))]
   expect moderated(before, after) == [(:eyes, :unasked)]
 }
 
-test "new farm blood is named for each unrewarded change toward a farm dog, and for no other" {
+test "new farm blood is named for each unrewarded change toward the ordinary, and for no other" {
   before =
     ordinary().changing(:muzzle, 100).changing(:eyes, 500).changing(:coat, 400).changing(:neck, 350)
   after = ordinary().changing(:neck, 150).changing(:skull, 260)
   standard = standard_of([:noble_muzzle])
   reasons = changes(before, after, standard, has_new_blood: true).map(it => (it.trait, it.reason))
 
-  // The neck ends just as far from a farm dog's as it began, and the head farther.
+  // The neck ends just as far from the ordinary as it began, and the head farther.
   expect reasons == [
     (:muzzle, :rewarded([:noble_muzzle])),
     (:coat, :came_in),

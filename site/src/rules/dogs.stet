@@ -1,8 +1,8 @@
 // A dog, and how it comes by its genes.
 import random { Rng }
 import ./calendar { last_generation }
-import ./farm_stock { farm_genes_are_sound }
 import ./health { Ailment, suffers_from }
+import ./sound_founders { founder_genes_are_sound }
 import ./traits { Level, Trait, Traits, express, top_level }
 
 pub const dogs_per_generation = 24
@@ -71,7 +71,7 @@ fn founder(entry: Entry, edit rng: Rng) -> Dog {
   claim result.id == DogId { generation: 0, entry } and result.parents is none
 
   genes = Traits.from(trait => varied(trait.ordinary, 2 * trait.spread, edit rng))
-  proof farm_genes_are_sound(genes)
+  proof founder_genes_are_sound(genes)
   Dog {
     id: DogId { generation: 0, entry },
     parents: none,

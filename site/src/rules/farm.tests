@@ -11,7 +11,7 @@ fn excess_of(dog: Dog) -> Int {
   Trait.all.sum(trait => (dog.body.level(trait) - trait.ordinary).abs())
 }
 
-// How many of a dog's own sex are nearer an ordinary farm dog, or as near and born before it.
+// How many of a dog's own sex are nearer an ordinary dog, or as near and born before it.
 fn plainer_count(dog: Dog, generation: [Dog]) -> Int {
   generation.count(other => {
     other.id.is_male() == dog.id.is_male()

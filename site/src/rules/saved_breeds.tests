@@ -15,7 +15,8 @@ import ./traits { Trait, Traits, top_level }
 
 fn checksum(numbers: [Int]) -> u32 { crc.crc32(0, numbers.map(number => "{number}").join(" ")) }
 
-// These run from farm dogs to the wildest, since one century meets few of the limits in the marks.
+// These run from ordinary dogs to the wildest, since one century meets few of the limits in the
+// marks.
 fn sample_bodies() -> List<Traits> {
   var rng = random.new(1925)
   List.filled_by(4000, number => {

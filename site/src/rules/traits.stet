@@ -5,8 +5,8 @@ pub const top_level = 1000
 // How far a trait has gone, between the least and the most that a dog can have of it.
 pub type Level = Int where 0 <= it <= top_level
 
-// `ordinary` is the level of a farm dog that nobody has improved. `spread` is the most that a
-// puppy's gene can differ from the average of its parents'.
+// `ordinary` is the level of a dog that nobody has improved. `spread` is the most that a puppy's
+// gene can differ from the average of its parents'.
 pub table Trait | ordinary: Level | spread: Level | label: Str | less: Str    | more: Str {
   size          | 450             | 34            | "size"     | "smaller"    | "larger"
   muzzle        | 480             | 34            | "nose"     | "shorter"    | "longer"
@@ -38,7 +38,7 @@ pub fn Traits.from(level_of: fn(Trait) -> Level) -> Traits {
 
 pub fn Traits.level(self, trait: Trait) -> Level { @levels[Int(trait)] }
 
-// How far a trait is from an ordinary farm dog's, on either side.
+// How far a trait is from its ordinary level, on either side.
 pub fn Traits.excess(self, trait: Trait) -> Int { (@level(trait) - trait.ordinary).abs() }
 
 // The same traits, but for one.

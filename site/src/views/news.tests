@@ -41,7 +41,7 @@ test "the news goes by the standard as it was amended" {
   expect tab.texts(css(".news .rewarded strong")) == ["longer nose"]
 }
 
-test "“nothing to excess” is named for each change back toward a farm dog" {
+test "“nothing to excess” is named for each change back toward the ordinary" {
   tab = open_club(club_of([:shorter_nose], no_excess_in_1965[..3], seed: 2))
   listed = [
     "higher ear set", "smaller head", "more markings", "shorter legs", "larger size",
@@ -50,7 +50,7 @@ test "“nothing to excess” is named for each change back toward a farm dog" {
   expect news(tab) == listed.map(change => "{change}: Rewarded by “nothing to excess”.")
 }
 
-test "a trait that passes the farm dog's and ends farther from it was only dragged along" {
+test "a trait that passes its ordinary level and ends farther from it was only dragged along" {
   tab = open_club(club_of([:shorter_nose], no_excess_in_1965))
   expect news(tab)
     == ["longer nose: Rewarded by “nothing to excess”.", "smaller eyes: Dragged along by the nose."]
