@@ -3,6 +3,7 @@ import widgets/toasts
 import ./consent
 import ./drafting
 import ./elevator
+import ./rules/decisions { Decisions }
 import ./rules/saved { Saved }
 import ./sharing
 import ./state
@@ -18,7 +19,7 @@ claim never uses Storage.set except [
   state.record_ride,
   state.adopt,
   state.propose,
-  state.choose_sire,
+  state.choose_farm_sire,
   state.discard,
   drafting.change,
 ]
@@ -30,7 +31,7 @@ view Page() {
     if state.club is some(club) and state.book is some(book) {
       <Landing key={club.seed} club={club} book={book}/>
     } else {
-      <Lobby on.found={elevator.ascend(value.after_ride(none))}/>
+      <Lobby on.found={elevator.ascend(value.after_ride(Decisions {}))}/>
     }
     if elevator.journey is some(journey) { <Ride journey={journey}/> }
     <dialog.ConfirmDialog/>

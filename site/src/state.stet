@@ -3,6 +3,7 @@ import storage
 import widgets/toasts
 import ./drafting
 import ./rules/club { Club }
+import ./rules/decisions { Decisions }
 import ./rules/dogs { Entry }
 import ./rules/saved { Saved }
 import ./rules/standard { Amendment }
@@ -13,21 +14,11 @@ live saved = storage.slot("breed-standard", Saved(none))
 pub live club: Club? = @saved.value.club
 pub live book: Studbook? = @club?.studbook()
 
-// The amendment that the next ride will bring into force. One that's been saved by hand, and
-// doesn't fit the standard, is ignored.
-pub live proposal: Amendment? = if @saved.value.proposal is some(amendment)
-    and @book?.standard().amended(amendment) is not none {
-  amendment
+// What's been decided at the highest floor, and the next ride will take with it.
+pub live pending: Decisions = if @book is some(book) {
+  @saved.value.pending(book)
 } else {
-  none
-}
-
-// The farm dog who'll sire puppies on the next ride. One who isn't on offer is ignored likewise.
-pub live outcross: Entry? = if @saved.value.outcross is some(entry)
-    and @book?.offers(entry) == true {
-  entry
-} else {
-  none
+  Decisions {}
 }
 
 // These five go by the newest saved value, which this tab may not have heard of yet.
@@ -48,8 +39,8 @@ pub fn propose(amending: Club, amendment: Amendment?) -> Bool {
   @saved.change(it => it.propose(amending, amendment))
 }
 
-pub fn choose_sire(choosing: Club, sire: Entry?) -> Bool {
-  @saved.change(it => it.choose_sire(choosing, sire))
+pub fn choose_farm_sire(choosing: Club, entry: Entry?) -> Bool {
+  @saved.change(it => it.choose_farm_sire(choosing, entry))
 }
 
 // Throws the stud book away, so the player has to be asked first.

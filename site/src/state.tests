@@ -18,7 +18,7 @@ table Move   | clicks: Str {
 
 fn with_proposal(club: Club) -> Saved {
   var record = Saved(club)
-  expect record.propose(club, :add(:rich_color)) and record.choose_sire(club, 4)
+  expect record.propose(club, :add(:rich_color)) and record.choose_farm_sire(club, 4)
   record
 }
 

@@ -1,9 +1,9 @@
 // All that the player has decided. This is what's saved, since the stud book follows from it.
 import json { Json }
 import ./calendar { Floor, top_floor }
-import ./dogs { Entry }
+import ./decisions { Decisions }
 import ./phrases { Topic }
-import ./standard { Amendment, Standard }
+import ./standard { Standard }
 import ./studbook { Studbook, follows, in_force_after }
 
 pub const max_name_length = 30
@@ -13,12 +13,8 @@ pub const founding_topics: List<Topic> = [:head, :body, :legs, :finish]
 
 pub type BreedName = Text where 1 <= it.char_count() <= max_name_length
 
-// One trip between floors, and what was decided before it. `outcross` is the entry of the chosen
-// farm dog, among those born on the farm that year.
-pub data Ride { amendment: Amendment? = none, outcross: Entry? = none }
-pub Ride is Json
-
-pub data Club { breed: BreedName, seed: u32, standard: Standard, rides: List<Ride> = [] }
+// `rides` has what was decided before each ride, so a floor is an index into it.
+pub data Club { breed: BreedName, seed: u32, standard: Standard, rides: List<Decisions> = [] }
 pub Club is Json
 
 // This is none for a record that no player could have made.
@@ -44,18 +40,18 @@ spec fn Club.could_be_played(self) -> Bool {
 }
 
 // There's at most one, it isn't in 1925, and its sire is one of the farm's four males.
-spec fn has_lawful_outcross(rides: [Ride]) -> Bool {
+spec fn has_lawful_outcross(rides: [Decisions]) -> Bool {
   every stop, ride in rides {
-    if ride.outcross is some(entry) {
+    if ride.farm_sire_entry is some(entry) {
       stop > 0
         and entry is 0 | 2 | 4 | 6
-        and every earlier in 0..stop { rides[earlier].outcross is none }
+        and every earlier in 0..stop { rides[earlier].farm_sire_entry is none }
     }
   }
 }
 
 // This is none if any amendment doesn't fit the standard that it was made to.
-spec fn standard_after(founding: Standard, rides: [Ride]) -> Standard? {
+spec fn standard_after(founding: Standard, rides: [Decisions]) -> Standard? {
   decreases rides.size
 
   last = rides.last() else return founding
@@ -66,13 +62,13 @@ spec fn standard_after(founding: Standard, rides: [Ride]) -> Standard? {
 // The first show goes by the founding standard. Each ride's ten shows go by the standard of the
 // stop that it left, with that ride's amendment and no other change. The book has just the outcross
 // that was chosen.
-spec fn is_record_of(book: Studbook, founding: Standard, rides: [Ride]) -> Bool {
+spec fn is_record_of(book: Studbook, founding: Standard, rides: [Decisions]) -> Bool {
   book.floor == rides.size
     and book.generations[0].standard == founding
     and (every stop, ride in rides {
-      ride.outcross
+      ride.farm_sire_entry
         == if book.outcross is some(made) and made.floor == stop {
-          some(made.sire.id.entry)
+          some(made.farm_sire.id.entry)
         } else {
           none
         }
@@ -94,27 +90,27 @@ fn Club.began_in_the_lobby(self) -> Bool {
   @breed == @breed.trim()
     and not @breed.is_blank()
     and @standard.clauses.all(phrase => founding_topics.has(phrase.topic))
-    and @rides.first() == Ride {}
+    and @rides.first() == Decisions {}
 }
 
-pub fn Club.after_ride(self, amendment: Amendment?, outcross: Entry? = none) -> Club {
+pub fn Club.after_ride(self, decided: Decisions) -> Club {
   // Below the roof, a ride is only refused for an amendment that doesn't fit, or a farm dog who
   // isn't on offer.
   claim if @studbook() is some(before) {
     (result.studbook() is not none)
       == (before.floor < 5
-        and in_force_after(before.standard(), amendment) is not none
-        and (if outcross is some(entry) { before.offers(entry) }))
+        and in_force_after(before.standard(), decided.amendment) is not none
+        and (if decided.farm_sire_entry is some(entry) { before.offers(entry) }))
   }
 
   // The page works the stud book out afresh after each ride, and still nothing earlier changes.
   claim if @studbook() is some(before) and result.studbook() is some(after) {
     after.generations.starts_with(before.generations)
       and after.floor == before.floor + 1
-      and follows(before.standard(), amendment, after.standard())
+      and follows(before.standard(), decided.amendment, after.standard())
   }
 
-  Club { ..self, rides: @rides + [Ride { amendment, outcross }] }
+  Club { ..self, rides: @rides + [decided] }
 }
 
 // The club as it was on reaching a floor, which settles every dog that can be seen from there.
@@ -126,15 +122,15 @@ pub fn Club.as_of(self, floor: Floor) -> Club {
 
 // The same club, had its founder never changed a word.
 pub fn Club.unamended(self) -> Club {
-  Club { ..self, rides: @rides.map(ride => Ride { ..ride, amendment: none }) }
+  Club { ..self, rides: @rides.map(ride => Decisions { ..ride, amendment: none }) }
 }
 
 // The same club, had its founder never gone to the farm.
 pub fn Club.uncrossed(self) -> Club {
-  Club { ..self, rides: @rides.map(ride => Ride { ..ride, outcross: none }) }
+  Club { ..self, rides: @rides.map(ride => Decisions { ..ride, farm_sire_entry: none }) }
 }
 
-fn replay(seed: u32, standard: Standard, rides: [Ride]) -> Studbook? {
+fn replay(seed: u32, standard: Standard, rides: [Decisions]) -> Studbook? {
   claim (result is not none)
     == (rides.size <= 5
       and standard_after(standard, rides) is not none
@@ -145,11 +141,11 @@ fn replay(seed: u32, standard: Standard, rides: [Ride]) -> Studbook? {
 
   last = rides.last() else return Studbook(seed, standard)
   var book = try replay(seed, standard, rides[..rides.size - 1])
-  if book.ride(last.amendment, outcross: last.outcross) { book } else { none }
+  if book.ride(last) { book } else { none }
 }
 
 // No amendment or outcross can alter an earlier generation, whoever wrote the record.
-pub proof fn history_stands(seed: u32, standard: Standard, rides: [Ride]) {
+pub proof fn history_stands(seed: u32, standard: Standard, rides: [Decisions]) {
   require rides.size > 0
   claim if replay(seed, standard, rides) is some(after) {
     replay(seed, standard, rides[..rides.size - 1]) is some(before)

@@ -1,6 +1,7 @@
 // Clubs for tests to use.
 import ./calendar { first_year }
-import ./club { Club, Ride }
+import ./club { Club }
+import ./decisions { Decisions }
 import ./dogs { Entry }
 import ./phrases { Phrase }
 import ./standard { Amendment, Standard }
@@ -18,7 +19,7 @@ pub fn club_of(clauses: [Phrase], amendments: [Amendment?], seed: u32 = 1) -> Cl
     breed: "Test Hound",
     seed,
     standard: standard_of(clauses),
-    rides: amendments.map(amendment => Ride { amendment }),
+    rides: amendments.map(amendment => Decisions { amendment }),
   }
 }
 
@@ -28,7 +29,7 @@ pub const farm_males: List<Entry> = [0, 2, 4, 6]
 // The same club, with an outcross at a stop that it has ridden on from.
 pub fn outcrossed(club: Club, year: Int, sire: Entry = 0) -> Club {
   var crossed = copy club
-  crossed.rides[(year - first_year) / 20].outcross = sire
+  crossed.rides[(year - first_year) / 20].farm_sire_entry = sire
   crossed
 }
 

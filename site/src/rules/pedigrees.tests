@@ -43,7 +43,7 @@ test "the founders behind a crossbred dog include those behind its farm sire" {
 
 test "every line behind the farm sire reaches a farm dog of 1927, and then four of the founders" {
   book = book_for(shunned(sire: each(farm_males)))
-  var ancestors: List<DogId> = [book.outcross?.sire.id else panic("no outcross")]
+  var ancestors: List<DogId> = [book.outcross?.farm_sire.id else panic("no outcross")]
   for generation in reverse 1..30 {
     ancestors = Set.of(parents_of(book, ancestors)).keys()
     expect ancestors.all(id => id.is_farm_dog() and id.generation == generation)

@@ -1,21 +1,27 @@
 // What's kept in the browser, and how a tab may change it. Every tab shares the one value.
 import json { Json }
 import ./club { Club }
+import ./decisions { Decisions }
 import ./dogs { Entry }
 import ./standard { Amendment }
+import ./studbook { Studbook }
 
-// There's room for just one proposal, which is how a stop allows just one amendment.
-// `outcross` is the farm dog who's been chosen for the next ride.
+// Beside the club are the decisions for its next ride. There's room for just one amendment, which
+// is how a stop allows just one.
 pub type Saved {
   pub readonly club: Club? = none,
-  pub readonly proposal: Amendment? = none,
-  pub readonly outcross: Entry? = none,
+  pub readonly amendment: Amendment? = none,
+  pub readonly farm_sire_entry: Entry? = none,
 }
   // No tab can alter or lose a generation that's on record, whatever it was showing, except by
   // throwing away a stud book that the player was asked about.
   claim every method except [discard] { keeps_history(old @club, @club) }
 
-pub Saved is Json
+// Saved records have these names for them.
+pub Saved is Json {
+  amendment as "proposal"
+  farm_sire_entry as "outcross"
+}
 
 spec fn keeps_history(before: Club?, after: Club?) -> Bool {
   earlier = before?.studbook() else return true
@@ -24,16 +30,27 @@ spec fn keeps_history(before: Club?, after: Club?) -> Bool {
 
 pub fn Saved.new(club: Club?) -> Saved { Saved { club } }
 
+// What the next ride will take with it, given the club's stud book. A record that's been made by
+// hand may have an amendment that doesn't fit, or a farm dog who isn't on offer. Each is ignored.
+pub fn Saved.pending(self, book: Studbook) -> Decisions {
+  fits = @amendment is some(amendment) and book.standard().amended(amendment) is not none
+  is_offered = @farm_sire_entry is some(entry) and book.offers(entry)
+  Decisions {
+    amendment: if fits { @amendment } else { none },
+    farm_sire_entry: if is_offered { @farm_sire_entry } else { none },
+  }
+}
+
 // Records the last of this club's rides. It returns false unless that ride left from the record as
 // it stands, or from the lobby while there's no stud book.
 pub fn Saved.record_ride(edit self, arriving: Club) -> Bool {
   claim result == (arriving.studbook() is not none and is_next(old @club, arriving))
   claim if result { self == Saved { club: arriving } } else { identical(self, old self) }
 
-  ride = arriving.rides.last() else return false
+  decided = arriving.rides.last() else return false
   if arriving.studbook() is none { return false }
   if @club is some(club) and club.studbook() is not none {
-    next = club.after_ride(ride.amendment, outcross: ride.outcross)
+    next = club.after_ride(decided)
     if next != arriving { return false }
     @club = next
   } else {
@@ -41,7 +58,7 @@ pub fn Saved.record_ride(edit self, arriving: Club) -> Bool {
     @club = arriving
   }
 
-  (@proposal, @outcross) = (none, none)
+  (@amendment, @farm_sire_entry) = (none, none)
   true
 }
 
@@ -61,41 +78,48 @@ pub fn Saved.adopt(edit self, shared: Club) -> Bool {
   claim if result { self == Saved { club: shared } } else { identical(self, old self) }
 
   if @club?.studbook() is not none { return false }
-  (@club, @proposal, @outcross) = (shared, none, none)
+  (@club, @amendment, @farm_sire_entry) = (shared, none, none)
   true
 }
 
 // Sets the amendment for the next ride, or with none, withdraws it. It returns false unless the
 // record is still the one that the player was amending, and could ride on with that amendment.
 pub fn Saved.propose(edit self, amending: Club, amendment: Amendment?) -> Bool {
-  claim result == (old @club == amending and amending.after_ride(amendment).studbook() is not none)
+  claim result
+    == (old @club == amending
+      and amending.after_ride(Decisions { amendment }).studbook() is not none)
   claim if result {
-    @club == old @club and @proposal == amendment and @outcross == old @outcross
+    @club == old @club and @amendment == amendment and @farm_sire_entry == old @farm_sire_entry
   } else {
     identical(self, old self)
   }
 
-  if @club != amending or amending.after_ride(amendment).studbook() is none { return false }
-  @proposal = amendment
+  if @club != amending or amending.after_ride(Decisions { amendment }).studbook() is none {
+    return false
+  }
+
+  @amendment = amendment
   true
 }
 
 // Sets the farm dog for the next ride, or with none, withdraws him. It returns false unless the
 // record is still the one that the player was choosing for, and could ride on with that dog.
-pub fn Saved.choose_sire(edit self, choosing: Club, sire: Entry?) -> Bool {
+pub fn Saved.choose_farm_sire(edit self, choosing: Club, entry: Entry?) -> Bool {
   claim result
-    == (old @club == choosing and choosing.after_ride(none, outcross: sire).studbook() is not none)
+    == (old @club == choosing
+      and choosing.after_ride(Decisions { farm_sire_entry: entry }).studbook() is not none)
   claim if result {
-    @club == old @club and @outcross == sire and @proposal == old @proposal
+    @club == old @club and @farm_sire_entry == entry and @amendment == old @amendment
   } else {
     identical(self, old self)
   }
 
-  if @club != choosing or choosing.after_ride(none, outcross: sire).studbook() is none {
+  if @club != choosing
+      or choosing.after_ride(Decisions { farm_sire_entry: entry }).studbook() is none {
     return false
   }
 
-  @outcross = sire
+  @farm_sire_entry = entry
   true
 }
 
@@ -106,6 +130,6 @@ pub fn Saved.discard(edit self, asked_about: Club, other: Club?) -> Bool {
   claim if result { self == Saved { club: other } } else { identical(self, old self) }
 
   if @club != asked_about { return false }
-  (@club, @proposal, @outcross) = (other, none, none)
+  (@club, @amendment, @farm_sire_entry) = (other, none, none)
   true
 }

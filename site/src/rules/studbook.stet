@@ -1,13 +1,14 @@
 // The whole record of a breed, which only ever grows.
 import random { Rng }
 import ./calendar { Floor, generation_at, generations_per_ride, top_floor }
+import ./decisions { Decisions }
 import ./dogs { Dog, DogId, Entry }
 import ./farm { Farm, dogs_per_farm_generation, is_farm_male }
 import ./generations { Generation, descends_from, is_bred_from_winners }
 import ./standard { Amendment, Standard, is_amended_by }
 
 // The stop at which a farm dog was brought in, and the farm that his pedigree runs through.
-pub data Outcross { floor: Floor, sire: Dog, farm: Farm }
+pub data Outcross { floor: Floor, farm_sire: Dog, farm: Farm }
 
 // There's room for just one outcross, which is how a century allows just one.
 pub type Studbook {
@@ -31,14 +32,14 @@ pub type Studbook {
   claim if @outcross is some(made) {
     1 <= made.floor < @floor
       and made.farm == Farm(@seed)
-      and is_farm_male(made.sire.id.entry)
-      and made.sire == made.farm.generations[10 * made.floor][made.sire.id.entry]
+      and is_farm_male(made.farm_sire.id.entry)
+      and made.farm_sire == made.farm.generations[10 * made.floor][made.farm_sire.id.entry]
   }
   // He sires puppies in the generation after his stop, and no farm dog does in any other.
   claim every number, generation in @generations {
     generation.farm_sire
       == if @outcross is some(made) and number == 10 * made.floor + 1 {
-        some(made.sire)
+        some(made.farm_sire)
       } else {
         none
       }
@@ -82,34 +83,34 @@ pub fn Studbook.sire_after(self, generation: Size) -> DogId? {
 // Goes up one floor, and returns false if that's the roof, the amendment makes no sense or the farm
 // dog isn't on offer. The amendment is in force from the next show on, since this year's has
 // already been judged.
-pub fn Studbook.ride(edit self, amendment: Amendment?, outcross: Entry? = none) -> Bool {
+pub fn Studbook.ride(edit self, decided: Decisions) -> Bool {
   spec before = old @standard()
   claim result
     == (old @floor < top_floor
-      and in_force_after(before, amendment) is not none
-      and (if outcross is some(entry) { (old self).offers(entry) }))
+      and in_force_after(before, decided.amendment) is not none
+      and (if decided.farm_sire_entry is some(entry) { (old self).offers(entry) }))
   claim if result { @floor == old @floor + 1 } else { identical(self, old self) }
   claim every number in old @generations.size..@generations.size {
-    follows(before, amendment, @generations[number].standard)
+    follows(before, decided.amendment, @generations[number].standard)
   }
 
-  claim if result { @standard() == in_force_after(before, amendment) }
+  claim if result { @standard() == in_force_after(before, decided.amendment) }
   claim @seed == old @seed
-  claim if result and outcross is some(entry) {
-    @outcross is some(made) and made.floor == old @floor and made.sire.id.entry == entry
+  claim if result and decided.farm_sire_entry is some(entry) {
+    @outcross is some(made) and made.floor == old @floor and made.farm_sire.id.entry == entry
   } else {
     @outcross == old @outcross
   }
 
   if @floor == top_floor { return false }
-  standard = in_force_after(@standard(), amendment) else return false
+  standard = in_force_after(@standard(), decided.amendment) else return false
   var farm_sire: Dog? = none
-  if outcross is some(entry) {
+  if decided.farm_sire_entry is some(entry) {
     if not @offers(entry) { return false }
     farm = Farm(@seed)
-    sire = farm.generations[generation_at(@floor)][entry]
-    farm_sire = sire
-    @outcross = Outcross { floor: @floor, sire, farm }
+    chosen = farm.generations[generation_at(@floor)][entry]
+    farm_sire = chosen
+    @outcross = Outcross { floor: @floor, farm_sire: chosen, farm }
   }
 
   for _ in 0..generations_per_ride {

@@ -15,7 +15,7 @@ fn average(generation: Generation, trait: Trait) -> Int {
 test "five rides make a century, and there's no sixth" {
   var book = century_of(classic)
   expect book.generations.size == 51 and year_of(50) == 2025 and year_at(2) == 1965
-  expect not book.ride(none)
+  expect not book.ride(Decisions {})
 }
 
 test "an amendment is in force from the show after the stop at which it's made" {
@@ -105,10 +105,12 @@ test "there's one outcross on offer, from 1945 to 2005, and only to the farm's m
   var offers = List<List<Int>>()
   for _ in 0..=5 {
     offers.push(List.filled_by(24, i => i).filter(i => book.offers(Entry(i))))
-    _ = book.ride(none)
+    _ = book.ride(Decisions {})
   }
 
   expect offers == [[], [0, 2, 4, 6], [0, 2, 4, 6], [0, 2, 4, 6], [0, 2, 4, 6], []]
   var used = book_for(outcrossed(club_of(classic, [none, none]), 1945))
-  expect not used.may_outcross() and not used.ride(none, outcross: 2) and used.floor == 2
+  expect not used.may_outcross()
+    and not used.ride(Decisions { farm_sire_entry: 2 })
+    and used.floor == 2
 }

@@ -23,11 +23,14 @@ pub view Onward(club: Club, book: Studbook, floor: Floor, on.finish) {
   }
 
   fn choose_sire(sire: Entry) {
-    if not state.choose_sire(club, sire) { state.say_overtaken("no farm dog was chosen") }
+    if not state.choose_farm_sire(club, sire) { state.say_overtaken("no farm dog was chosen") }
   }
 
   fn withdraw_sire() {
-    if not state.choose_sire(club, none) { return state.say_overtaken("nothing was withdrawn") }
+    if not state.choose_farm_sire(club, none) {
+      return state.say_overtaken("nothing was withdrawn")
+    }
+
     Window.focus("outcross")
   }
 
@@ -44,12 +47,12 @@ pub view Onward(club: Club, book: Studbook, floor: Floor, on.finish) {
       "Return to {year_at(book.floor)}"
     </button>
   } else if floor < top_floor {
-    if state.proposal is some(amendment) {
+    if state.pending.amendment is some(amendment) {
       <Rider amendment={amendment} floor={floor}>
         <button class="link" on.click={propose(none)}>"Withdraw"</button>
       </Rider>
     }
-    if state.outcross is some(entry) {
+    if state.pending.farm_sire_entry is some(entry) {
       sire = DogId { generation: book.at(floor).number, entry, home: :farm }
       <SireRider sire={sire}>
         <button class="link" aria-label="Withdraw {name_of(sire)}" on.click={withdraw_sire()}>
@@ -60,18 +63,15 @@ pub view Onward(club: Club, book: Studbook, floor: Floor, on.finish) {
     <div class="onward">
       <button on.click={@is_amending = true}>
         <Icon name={icons.pen_line}/>
-        if state.proposal is none { "Amend a clause" } else { "Amend instead" }
+        if state.pending.amendment is none { "Amend a clause" } else { "Amend instead" }
       </button>
       if book.may_outcross() {
         <button id="outcross" on.click={@is_outcrossing = true}>
           <Icon name={icons.tractor}/>
-          if state.outcross is none { "Outcross" } else { "Change the sire" }
+          if state.pending.farm_sire_entry is none { "Outcross" } else { "Change the sire" }
         </button>
       }
-      <button
-        class="brass"
-        on.click={elevator.ascend(club.after_ride(state.proposal, outcross: state.outcross))}
-      >
+      <button class="brass" on.click={elevator.ascend(club.after_ride(state.pending))}>
         <Icon name={icons.arrow_big_up}/>
         "Ride up to {year_at(floor + 1)}"
       </button>
@@ -93,12 +93,12 @@ pub view Onward(club: Club, book: Studbook, floor: Floor, on.finish) {
   if @is_outcrossing
       and floor == book.floor
       and book.may_outcross()
-      and in_force_after(book.standard(), state.proposal) is some(coming) {
+      and in_force_after(book.standard(), state.pending.amendment) is some(coming) {
     <Farmyard
       seed={club.seed}
       show={book.at(floor)}
       standard={coming}
-      chosen={state.outcross}
+      chosen={state.pending.farm_sire_entry}
       on.close={@is_outcrossing = false}
       on.choose={
         choose_sire(value)

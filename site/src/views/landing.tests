@@ -2,6 +2,7 @@
 import test_tabs { BrowserTab, css, wait }
 import ../art/skeleton { Skeleton }
 import ../art/torso { trunk }
+import ../rules/decisions { Decisions }
 import ../rules/dogs { Dog, DogId }
 import ../rules/farm { Farm }
 import ../rules/helpers { classic, club_of, outcrossed }
@@ -76,7 +77,7 @@ fn ride_for(tab: BrowserTab, time: Duration) {
 // The club's dogs, the farm dogs that they descend from, and any farm dogs who are on offer.
 fn dogs_of(book: Studbook) -> List<Dog> {
   var dogs = book.generations.flat_map(show => show.dogs)
-  var ancestors: List<DogId> = if book.outcross is some(made) { [made.sire.id] } else { [] }
+  var ancestors: List<DogId> = if book.outcross is some(made) { [made.farm_sire.id] } else { [] }
   while not ancestors.is_empty() {
     dogs.append(ancestors.map(id => book.dog(id)))
     ancestors = parents_of(book, ancestors).sorted_by(id => id.entry)
@@ -146,7 +147,7 @@ test "whatever another tab saves, this one carries on, and shows only dogs of th
 test "a pedigree stays open while another tab only adds to the breed's history" {
   tab = begin(:looking_back_at_a_farm_pedigree)
   before = tab.texts(css(".records"))
-  rode_on = crossed(3).after_ride(:add(:merry_tail))
+  rode_on = crossed(3).after_ride(Decisions { amendment: :add(:merry_tail) })
   save_elsewhere(tab, record_of(rode_on))
   expect tab.is_enabled("2005") and tab.texts(css(".records")) == before
 }

@@ -1,4 +1,5 @@
 import test_tabs { BrowserTab, css, open_tab, wait }
+import ../rules/decisions { Decisions }
 import ../rules/helpers { book_for, classic, club_of, outcrossed, shunned }
 import ../visits {
   as_read, carry, current_year, open_club, record_of, recorded, ride_to, save_elsewhere,
@@ -114,7 +115,9 @@ test "a tab that hasn't heard of a ride can't choose a farm dog for the next sto
     css(".toasts"),
     "Your breed has changed in another tab, so no farm dog was chosen.",
   )
-  expect current_year(tab) == "1985" and pending(tab) == [] and recorded(tab).outcross is none
+  expect current_year(tab) == "1985"
+    and pending(tab) == []
+    and recorded(tab).farm_sire_entry is none
 }
 
 test "the farm dogs go home if another tab rides on" {
@@ -132,7 +135,7 @@ test "a ride takes the farm dog that its own tab showed" {
   wait(200ms)
   choose(other, "Moss VII")
   wait(5s)
-  expect recorded(tab).club == outcrossed(club.after_ride(none), 1965, sire: 4)
+  expect recorded(tab).club == outcrossed(club.after_ride(Decisions {}), 1965, sire: 4)
   expect pending(tab) == [] and pending(other) == []
 }
 
@@ -143,7 +146,7 @@ test "a saved choice of a dog who isn't on offer is ignored" {
   save_elsewhere(tab, record_of(saved, outcross: Entry(entry)))
   expect current_year(tab) == "1965" and pending(tab) == []
   ride_to(tab, 1985)
-  expect recorded(tab).club == saved.after_ride(none)
+  expect recorded(tab).club == saved.after_ride(Decisions {})
 }
 
 test "a farm dog can be seen, chosen and withdrawn by keyboard, in any window" {
