@@ -14,6 +14,12 @@ pub type Floor = Int where 0 <= it <= top_floor
 // The number of the generation that's on show at a floor.
 pub fn generation_at(floor: Floor) -> Size { floor * generations_per_ride }
 
+// This is none for a generation that the elevator passes without stopping.
+pub fn floor_of(generation: Size) -> Floor? {
+  if generation % generations_per_ride != 0 { return none }
+  Floor.of(generation / generations_per_ride)
+}
+
 pub fn year_of(generation: Int) -> Int { first_year + generation * years_per_generation }
 
 pub fn year_at(floor: Int) -> Int { year_of(floor * generations_per_ride) }

@@ -113,6 +113,45 @@ pub fn Club.after_ride(self, decided: Decisions) -> Club {
   Club { ..self, rides: @rides + [decided] }
 }
 
+// Every screen learns what was decided when from these three, and their claims tie that to the stud
+// book. Nothing is on record for a stop until the club has ridden on from it.
+pub fn Club.decided_at(self, floor: Floor) -> Decisions {
+  claim if @studbook() is some(book) {
+    if floor < book.floor {
+      next = book.generations[10 * floor + 1]
+      follows(book.generations[10 * floor].standard, result.amendment, next.standard)
+        and result.farm_sire(floor) == next.farm_sire?.id
+    } else {
+      result == Decisions {}
+    }
+  }
+
+  @rides.get(floor) else Decisions {}
+}
+
+// The stops below this floor at which the standard was amended.
+pub fn Club.amendments_before(self, floor: Floor) -> List<Floor> {
+  claim every stop: Floor {
+    result.has(stop) == (stop < floor and @decided_at(stop).amendment is not none)
+  }
+
+  List.filled_by(floor, stop => Floor(stop)).filter(stop => @decided_at(stop).amendment is not none)
+}
+
+// The stop below this floor at which the club outcrossed.
+pub fn Club.outcross_before(self, floor: Floor) -> Floor? {
+  claim if @studbook() is some(book) {
+    result
+      == if book.outcross is some(made) and made.floor < floor { some(made.floor) } else { none }
+  }
+
+  for stop in 0..floor {
+    if @decided_at(stop).farm_sire_entry is not none { return stop }
+  }
+
+  none
+}
+
 // The club as it was on reaching a floor, which settles every dog that can be seen from there.
 pub fn Club.as_of(self, floor: Floor) -> Club {
   require floor <= @rides.size

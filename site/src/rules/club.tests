@@ -1,4 +1,5 @@
-import ./helpers { classic, club_of, forged_clubs, outcrossed }
+import ./helpers { classic, club_of, forged_clubs, outcrossed, rescued }
+import ./names { name_of }
 import ./phrases { Phrase }
 
 test "a club reads back from its saved form, with the same dogs" {
@@ -31,6 +32,17 @@ test "a damaged record is refused, or is a club that reads back" (damage: List<(
   if json.try_decode<Club>(bytes.utf8_lossy()) is some(club) and club.studbook() is some(book) {
     expect book.floor == club.rides.size and json.try_decode<Club>(json.encode(club)) == club
   }
+}
+
+test "a club says what was decided at each stop, and which stops below a floor to mark" {
+  club = rescued()
+  expect club.decided_at(3).amendment == :reword(:shorter_nose, :easy_breath)
+  expect club.decided_at(3).farm_sire(3).map(name_of) == "Shep X"
+  expect club.decided_at(2) == Decisions {} and club.decided_at(5) == Decisions {}
+
+  floors: List<Floor> = [0, 3, 4, 5]
+  expect floors.map(floor => club.amendments_before(floor)) == [[], [], [3], [3, 4]]
+  expect floors.map(floor => club.outcross_before(floor)) == [none, none, some(3), some(3)]
 }
 
 test "a club without its amendments has come just as far" {

@@ -75,11 +75,6 @@ pub fn Studbook.may_outcross(self) -> Bool { 0 < @floor < top_floor and @outcros
 // The farm dog who has this entry among this year's is one that the club may choose.
 pub fn Studbook.offers(self, entry: Entry) -> Bool { @may_outcross() and is_farm_male(entry) }
 
-// The farm dog who was brought in just after this generation's show.
-pub fn Studbook.sire_after(self, generation: Size) -> DogId? {
-  @generations.get(generation + 1)?.farm_sire?.id
-}
-
 // Goes up one floor, and returns false if that's the roof, the amendment makes no sense or the farm
 // dog isn't on offer. The amendment is in force from the next show on, since this year's has
 // already been judged.

@@ -4,7 +4,7 @@ import widgets/dialog
 import ../elevator
 import ../rules/calendar { Floor, top_floor, year_at, years_per_generation }
 import ../rules/club { Club }
-import ../rules/dogs { DogId, Entry }
+import ../rules/dogs { Entry }
 import ../rules/names { name_of }
 import ../rules/phrases { Phrase, Topic }
 import ../rules/standard { Amendment, Standard, max_clauses }
@@ -34,14 +34,15 @@ pub view Onward(club: Club, book: Studbook, floor: Floor, on.finish) {
     Window.focus("outcross")
   }
 
-  if book.outcross is some(made) and made.floor < floor {
-    <p class="hint outcross-used">"The club's one outcross was used in {year_at(made.floor)}."</p>
+  if club.outcross_before(floor) is some(stop) {
+    <p class="hint outcross-used">"The club's one outcross was used in {year_at(stop)}."</p>
   }
   if floor < book.floor {
-    if club.rides[floor].amendment is some(amendment) {
+    decided = club.decided_at(floor)
+    if decided.amendment is some(amendment) {
       <Rider amendment={amendment} floor={floor}/>
     }
-    if book.sire_after(book.at(floor).number) is some(sire) { <SireRider sire={sire}/> }
+    if decided.farm_sire(floor) is some(sire) { <SireRider sire={sire}/> }
     <p class="hint">"This is history now, and can't be amended."</p>
     <button class="brass" on.click={elevator.visit(book.floor)}>
       "Return to {year_at(book.floor)}"
@@ -52,8 +53,7 @@ pub view Onward(club: Club, book: Studbook, floor: Floor, on.finish) {
         <button class="link" on.click={propose(none)}>"Withdraw"</button>
       </Rider>
     }
-    if state.pending.farm_sire_entry is some(entry) {
-      sire = DogId { generation: book.at(floor).number, entry, home: :farm }
+    if state.pending.farm_sire(floor) is some(sire) {
       <SireRider sire={sire}>
         <button class="link" aria-label="Withdraw {name_of(sire)}" on.click={withdraw_sire()}>
           "Withdraw"

@@ -2,15 +2,15 @@
 import icons { Icon }
 import ../art/figure { Likeness, room_for }
 import ../rules/calendar {
-  Floor, first_year, generation_at, generations_per_ride, top_floor, year_of,
+  Floor, first_year, floor_of, generation_at, generations_per_ride, top_floor, year_of,
 }
 import ../rules/club { Club }
-import ../rules/dogs { Dog, DogId }
+import ../rules/decisions { Decisions }
+import ../rules/dogs { Dog }
 import ../rules/health { Ailment, Trouble, complaint }
 import ../rules/names { name_of }
 import ../rules/portraits { Portrait, portraits }
 import ../rules/ratios { Ratio, ratio_in, ratio_of }
-import ../rules/standard { Amendment }
 import ../rules/studbook { Studbook }
 import ./amending { wording }
 import ./finale { Finale }
@@ -31,25 +31,22 @@ pub view Gallery(club: Club, book: Studbook, floor: Floor) {
     </p>
     <ol>
       for portrait in @hung key portrait.dog.id {
-        generation = portrait.dog.id.generation
         <li>
           <Painting dog={portrait.dog} room={@room}/>
-          <Plaque
-            portrait={portrait}
-            amendment={amendment_at(club, generation)}
-            sire={book.sire_after(generation)}
-          />
+          <Plaque portrait={portrait}>
+            if floor_of(portrait.dog.id.generation) is some(stop) {
+              <Minutes decided={club.decided_at(stop)} floor={stop}/>
+            }
+          </Plaque>
         </li>
       }
     </ol>
-    <Trends history={@history}/>
+    <Trends
+      history={@history}
+      amended={club.amendments_before(floor)}
+      outcrossed={club.outcross_before(floor)}
+    />
   </section>
-}
-
-// The amendment that was made just after this generation's show.
-fn amendment_at(club: Club, generation: Int) -> Amendment? {
-  if generation % generations_per_ride != 0 { return none }
-  club.rides.get(generation / generations_per_ride)?.amendment
 }
 
 pub view Painting(dog: Dog, room: F64?) {
@@ -59,7 +56,7 @@ pub view Painting(dog: Dog, room: F64?) {
   </figure>
 }
 
-view Plaque(portrait: Portrait, amendment: Amendment?, sire: DogId?) {
+view Plaque(portrait: Portrait, children: view()) {
   <div class="plaque">
     <p class="exaggerations">
       if portrait.dog.id.generation == 0 {
@@ -86,9 +83,16 @@ view Plaque(portrait: Portrait, amendment: Amendment?, sire: DogId?) {
         </li>
       }
     </ul>
-    if amendment is some(made) { <p class="wording">{wording(made)}</p> }
-    if sire is some(id) { <p class="wording outcross">{outcross_wording(id)}</p> }
+    children()
   </div>
+}
+
+// What was decided at a stop, at the foot of its champion's plaque.
+view Minutes(decided: Decisions, floor: Floor) {
+  if decided.amendment is some(amendment) { <p class="wording">{wording(amendment)}</p> }
+  if decided.farm_sire(floor) is some(farm_sire) {
+    <p class="wording outcross">{outcross_wording(farm_sire)}</p>
+  }
 }
 
 pub view Ailing(troubles: [Trouble]) {

@@ -1,6 +1,6 @@
 // A chart of each proportion that has ever troubled a champion.
 import ../art/geometry { point }
-import ../rules/calendar { first_year, year_of }
+import ../rules/calendar { Floor, first_year, generation_at, year_at, year_of }
 import ../rules/generations { Generation }
 import ../rules/health { Ailment, complaint }
 import ../rules/hindsight { Trend, trends }
@@ -9,34 +9,25 @@ import ../rules/ratios { limit_of, ratio_in }
 const plot_width = 240.0
 const plot_height = 90.0
 
-pub view Trends(history: [Generation]) {
+// `amended` and `outcrossed` are the stops to mark.
+pub view Trends(history: [Generation], amended: [Floor], outcrossed: Floor?) {
   live found = trends(history)
-
-  // A standard differs from the one before it only after an amendment.
-  live amended = history[1..]
-    .filter(it => it.standard != history[it.number - 1].standard)
-    .map(it => it.number - 1)
-
-  // The farm dog was brought in at the show before his puppies'.
-  live outcrossed = history.first_where(it => it.farm_sire is not none).map(it => it.number - 1)
 
   if not @found.is_empty() {
     <h2>"The vet's charts"</h2>
     <p>
       "Each follows one proportion through every champion. The shaded side is unsound, and a dashed line is an amendment."
-      if @outcrossed is some(generation) {
-        " The triangle marks the outcross of {year_of(generation)}."
-      }
+      if outcrossed is some(floor) { " The triangle marks the outcross of {year_at(floor)}." }
     </p>
     <div class="trends">
       for trend in @found {
-        <Chart trend={trend} history={history} amended={@amended} outcrossed={@outcrossed}/>
+        <Chart trend={trend} history={history} amended={amended} outcrossed={outcrossed}/>
       }
     </div>
   }
 }
 
-view Chart(trend: Trend, history: [Generation], amended: [Int], outcrossed: Int?) {
+view Chart(trend: Trend, history: [Generation], amended: [Floor], outcrossed: Floor?) {
   Trend { ailment, percents } = trend
   last = percents.size - 1
   top = 1.12 * F64(max(percents.max() else 0, ailment.limit))
@@ -54,12 +45,15 @@ view Chart(trend: Trend, history: [Generation], amended: [Int], outcrossed: Int?
       } else {
         <rect class="unsound" y="0" width={plot_width} height={limit_y}/>
       }
-      for generation in amended {
-        <path class="amended" d="M{x_of(generation, last)} 0v{plot_height}"/>
+      for floor in amended {
+        <path class="amended" d="M{x_of(generation_at(floor), last)} 0v{plot_height}"/>
       }
       // It's under the axis, where it can't hide an amendment of the same year.
-      if outcrossed is some(generation) {
-        <path class="outcrossed" d="M{x_of(generation, last)} {plot_height + 2.0}l7 12h-14z"/>
+      if outcrossed is some(floor) {
+        <path
+          class="outcrossed"
+          d="M{x_of(generation_at(floor), last)} {plot_height + 2.0}l7 12h-14z"
+        />
       }
       <path class="axis" d="M0 0V{plot_height}H{plot_width}"/>
       <path class="course" d="M{points.join("L")}"/>
