@@ -12,6 +12,7 @@ import ../rules/studbook { Studbook, in_force_after }
 import ../state
 import ./outcrossing { Farmyard, SireRider }
 import ./phrase_book { PhraseBook }
+import ./wordings { amendment_wording }
 
 // What the player can do from a floor. Only the highest one that's been reached can be amended.
 pub view Onward(club: Club, book: Studbook, floor: Floor, on.finish) {
@@ -108,19 +109,11 @@ pub view Onward(club: Club, book: Studbook, floor: Floor, on.finish) {
   }
 }
 
-pub fn wording(amendment: Amendment) -> Text {
-  match amendment {
-    :add(phrase) => "Add “{phrase.words}”."
-    :strike(phrase) => "Strike out “{phrase.words}”."
-    :reword(from, to) => "For “{from.words}”, read “{to.words}”."
-  }
-}
-
 // An amendment, in red ink at the foot of the standard.
 view Rider(amendment: Amendment, floor: Floor, children: view()) {
   <div class="rider">
     <p class="eyebrow">"Amendment, in force from {year_at(floor) + years_per_generation}"</p>
-    <p class="wording">{wording(amendment)}</p>
+    <p class="wording">{amendment_wording(amendment)}</p>
     children()
   </div>
 }
@@ -184,7 +177,9 @@ view Committee(standard: Standard, on.close, on.carry: Amendment) {
       on.pick={choose_phrase(value)}
     />
     <footer>
-      <p class="wording" role="status">{@motion.map(wording) else "Choose the new words."}</p>
+      <p class="wording" role="status">
+        {@motion.map(amendment_wording) else "Choose the new words."}
+      </p>
       <button on.click={on.close()}>"Cancel"</button>
       <button
         class="primary"

@@ -6,7 +6,7 @@ import ../rules/dogs { Dog, dogs_per_generation }
 import ../rules/health { examine }
 import ../rules/hindsight { sound_count, verdict_on }
 import ../rules/studbook { Studbook }
-import ./gallery { Ailing, Painting }
+import ./painting { Ailing, Painting }
 
 data Exhibit { key title: Text, dog: Dog }
 

@@ -1,21 +1,17 @@
 // The portrait gallery, up to the floor that the player is on.
 import icons { Icon }
-import ../art/figure { Likeness, room_for }
-import ../rules/calendar {
-  Floor, first_year, floor_of, generation_at, generations_per_ride, top_floor, year_of,
-}
+import ../art/figure { room_for }
+import ../rules/calendar { Floor, first_year, floor_of, generation_at, top_floor }
 import ../rules/club { Club }
 import ../rules/decisions { Decisions }
-import ../rules/dogs { Dog }
-import ../rules/health { Ailment, Trouble, complaint }
-import ../rules/names { name_of }
+import ../rules/health { complaint }
 import ../rules/portraits { Portrait, portraits }
-import ../rules/ratios { Ratio, ratio_in, ratio_of }
+import ../rules/ratios { ratio_in }
 import ../rules/studbook { Studbook }
-import ./amending { wording }
 import ./finale { Finale }
-import ./outcrossing { outcross_wording }
+import ./painting { Ailing, Painting, brief_cause }
 import ./trends { Trends }
+import ./wordings { amendment_wording, outcross_wording }
 
 pub view Gallery(club: Club, book: Studbook, floor: Floor) {
   live history = book.generations[..=generation_at(floor)].list()
@@ -47,13 +43,6 @@ pub view Gallery(club: Club, book: Studbook, floor: Floor) {
       outcrossed={club.outcross_before(floor)}
     />
   </section>
-}
-
-pub view Painting(dog: Dog, room: F64?) {
-  <figure class="painting era-{dog.id.generation / generations_per_ride}">
-    <div class="canvas"><Likeness dog={dog} room={room}/></div>
-    <figcaption>"{name_of(dog.id)}, {year_of(dog.id.generation)}"</figcaption>
-  </figure>
 }
 
 view Plaque(portrait: Portrait, children: view()) {
@@ -89,21 +78,8 @@ view Plaque(portrait: Portrait, children: view()) {
 
 // What was decided at a stop, at the foot of its champion's plaque.
 view Minutes(decided: Decisions, floor: Floor) {
-  if decided.amendment is some(amendment) { <p class="wording">{wording(amendment)}</p> }
+  if decided.amendment is some(amendment) { <p class="wording">{amendment_wording(amendment)}</p> }
   if decided.farm_sire(floor) is some(farm_sire) {
     <p class="wording outcross">{outcross_wording(farm_sire)}</p>
   }
-}
-
-pub view Ailing(troubles: [Trouble]) {
-  for trouble in troubles {
-    <li class="ailing">
-      <strong>"{complaint(trouble.ailment)}: "</strong>
-      {brief_cause(trouble.ailment, ratio_of(trouble))}
-    </li>
-  }
-}
-
-fn brief_cause(ailment: Ailment, ratio: Ratio) -> Text {
-  "{ailment.part.label} {ratio.against(ailment.whole.label)}"
 }

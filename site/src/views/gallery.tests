@@ -1,6 +1,7 @@
 import test_tabs { BrowserTab, css }
 import ../rules/anatomy { measure }
 import ../rules/helpers { book_of, classic, club_of, no_excess_in_1965, rescued, welcomed }
+import ../rules/names { name_of }
 import ../rules/phrases { Phrase }
 import ../visits { open_club }
 

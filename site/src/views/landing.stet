@@ -3,7 +3,7 @@ import icons { Icon }
 import widgets/tabs
 import ../consent
 import ../elevator
-import ../rules/calendar { Floor }
+import ../rules/calendar { Floor, top_floor, year_at }
 import ../rules/club { Club }
 import ../rules/dogs { Entry }
 import ../rules/studbook { Studbook }
@@ -13,7 +13,6 @@ import ./amending { Onward }
 import ./gallery { Gallery }
 import ./news { News }
 import ./records { Records }
-import ./ride { FloorButtons }
 import ./ring { Ring }
 import ./scorecard { Scorecard }
 
@@ -61,6 +60,22 @@ view Masthead(club: Club) {
       </button>
     </div>
   </header>
+}
+
+// A button for each floor. Those that the elevator has reached can be visited again.
+view FloorButtons() {
+  <nav class="floor-buttons" aria-label="Floors">
+    for floor in 0..=top_floor {
+      <button
+        class="plain"
+        aria-current={floor == elevator.floor}
+        disabled={floor > elevator.highest}
+        on.click={elevator.visit(floor)}
+      >
+        {year_at(floor)}
+      </button>
+    }
+  </nav>
 }
 
 view Stop(club: Club, book: Studbook, floor: Floor, edit room: Room) {

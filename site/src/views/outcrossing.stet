@@ -9,10 +9,9 @@ import ../rules/health { examine }
 import ../rules/names { name_of }
 import ../rules/phrases { full_marks, mark, marks_text }
 import ../rules/standard { Standard }
-import ./ring { standing }
+import ./dog_labels { standing }
 import ./vet { Notes }
-
-pub fn outcross_wording(sire: DogId) -> Text { "Outcross to {name_of(sire)}, a farm dog." }
+import ./wordings { outcross_wording }
 
 // The outcross, at the foot of the standard.
 pub view SireRider(sire: DogId, children: view()) {

@@ -8,7 +8,7 @@ import ../rules/names { name_of }
 import ../rules/pedigrees { founders_behind, pedigree, puppy_count }
 import ../rules/phrases { marks_text }
 import ../rules/studbook { Studbook }
-import ./ring { FarmBlood, standing }
+import ./dog_labels { FarmBlood, standing }
 
 const pedigree_depth = 3
 

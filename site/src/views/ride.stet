@@ -4,7 +4,7 @@ import ../art/figure { Likeness, room_for }
 import ../art/geometry { line, toward }
 import ../elevator { Journey }
 import ../rules/calendar {
-  Floor, generation_at, generations_per_ride, last_generation, top_floor, year_at, year_of,
+  generation_at, generations_per_ride, last_generation, top_floor, year_at, year_of,
 }
 
 pub view Ride(journey: Journey) {
@@ -51,20 +51,4 @@ view Dial(generation: Int) {
     <path class="needle" d="M-7 0L0-124L7 0Z" style.rotate="{90.0 - needle_angle(generation)}deg"/>
     <circle class="hub" r="14"/>
   </svg>
-}
-
-// A button for each floor. Those that the elevator has reached can be visited again.
-pub view FloorButtons() {
-  <nav class="floor-buttons" aria-label="Floors">
-    for floor in 0..=top_floor {
-      <button
-        class="plain"
-        aria-current={floor == elevator.floor}
-        disabled={floor > elevator.highest}
-        on.click={elevator.visit(floor)}
-      >
-        {year_at(floor)}
-      </button>
-    }
-  </nav>
 }

@@ -1,12 +1,12 @@
 // A year's show: the dogs in their order, and one of them in the ring.
 import ../art/figure { Likeness, room_for }
-import ../rules/blood { blood_of }
-import ../rules/calendar { generations_per_ride, year_of }
+import ../rules/calendar { generations_per_ride }
 import ../rules/dogs { Dog, Entry }
 import ../rules/generations { Generation }
 import ../rules/health { Ailment, examine }
-import ../rules/names { name_of, ordinal }
+import ../rules/names { name_of }
 import ../rules/trials { Course }
+import ./dog_labels { FarmBlood, standing }
 import ./stage { Standing }
 import ./trial { Attempt }
 import ./vet { Report }
@@ -62,18 +62,6 @@ pub view Ring(show: Generation, dog: Dog, ghost: Dog?, on.choose: Entry) {
       on.measure={measure(value)}
     />
   </section>
-}
-
-// `show` is that of the year in which the dog was born. A farm dog wasn't at it.
-pub fn standing(show: Generation, dog: Dog) -> Text {
-  year = year_of(show.number)
-  if dog.id.is_farm_dog() { return "Farm dog, born {year}" }
-  if show.champion().id == dog.id { return "Champion of {year}" }
-  "{ordinal(show.place(dog))} of {show.dogs.size} in {year}"
-}
-
-pub view FarmBlood(dog: Dog) {
-  if blood_of(dog) is some(blood) { <span class="farm-blood">"{blood.text()} farm blood"</span> }
 }
 
 view Lineup(show: Generation, chosen: Entry, on.choose: Entry) {
