@@ -80,7 +80,7 @@ pub view Lobby(on.found: Club) {
         />
       </label>
       <p class="preamble">"The perfect specimen shall have"</p>
-      <Draft clauses={@clauses} on.remove={toggle(value)}/>
+      <DraftedClauses clauses={@clauses} on.remove={toggle(value)}/>
       <p class="hint" role="status">
         if @breed is none {
           "A name can have at most {max_name_length} letters."
@@ -100,7 +100,7 @@ pub view Lobby(on.found: Club) {
   </main>
 }
 
-view Draft(clauses: [Phrase], on.remove: Phrase) {
+view DraftedClauses(clauses: [Phrase], on.remove: Phrase) {
   <ol class="clauses draft" tabindex="-1">
     for phrase in clauses {
       <li>

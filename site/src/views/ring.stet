@@ -7,7 +7,7 @@ import ../rules/health { Ailment, examine }
 import ../rules/names { name_of }
 import ../rules/trials { Course }
 import ./dog_labels { FarmBlood, standing }
-import ./stage { Standing }
+import ./stage { Stage }
 import ./trial { Attempt }
 import ./vet { Report }
 
@@ -53,7 +53,7 @@ pub view Ring(show: Generation, dog: Dog, ghost: Dog?, on.choose: Entry) {
       if @course is some(course) {
         <Attempt key={(dog.id.entry, @attempts)} course={course} dog={dog} ghost={ghost}/>
       } else {
-        <Standing dog={dog} measured={@measured}/>
+        <Stage dog={dog} measured={@measured}/>
       }
     </div>
     <Report

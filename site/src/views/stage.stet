@@ -7,7 +7,7 @@ import ../rules/dogs { Dog }
 import ../rules/health { Ailment, worst_strain }
 import ../rules/names { name_of }
 
-pub view Standing(dog: Dog, measured: Ailment?) {
+pub view Stage(dog: Dog, measured: Ailment?) {
   live bounds = Skeleton(dog.body).bounds()
 
   // A phone crops the sides of the stage, so a long dog needs more room than its height asks for.
