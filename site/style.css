@@ -8,6 +8,7 @@
 @import "./styles/hall.css";
 @import "./styles/ring.css";
 @import "./styles/vet.css";
+@import "./styles/onward.css";
 @import "./styles/amending.css";
 @import "./styles/outcrossing.css";
 @import "./styles/news.css";

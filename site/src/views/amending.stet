@@ -1,116 +1,16 @@
-// The one amendment that each stop allows, the outcross, and the way on to the next floor.
+// The one amendment that each stop allows: moving it, saving it and withdrawing it.
 import icons { Icon }
 import widgets/dialog
-import ../elevator
-import ../rules/calendar { Floor, top_floor, year_at, years_per_generation }
+import ../rules/calendar { Floor, year_at, years_per_generation }
 import ../rules/club { Club }
-import ../rules/dogs { Entry }
-import ../rules/names { name_of }
 import ../rules/phrases { Phrase, Topic }
 import ../rules/standard { Amendment, Standard, max_clauses }
-import ../rules/studbook { Studbook, in_force_after }
 import ../state
-import ./outcrossing { Farmyard, SireRider }
 import ./phrase_book { PhraseBook }
 import ./wordings { amendment_wording }
 
-// What the player can do from a floor. Only the highest one that's been reached can be amended.
-pub view Onward(club: Club, book: Studbook, floor: Floor, on.finish) {
-  var is_amending = false
-  var is_outcrossing = false
-
-  fn propose(amendment: Amendment?) {
-    if not state.propose(club, amendment) { state.say_overtaken("nothing was amended") }
-  }
-
-  fn choose_sire(sire: Entry) {
-    if not state.choose_farm_sire(club, sire) { state.say_overtaken("no farm dog was chosen") }
-  }
-
-  fn withdraw_sire() {
-    if not state.choose_farm_sire(club, none) {
-      return state.say_overtaken("nothing was withdrawn")
-    }
-
-    Window.focus("outcross")
-  }
-
-  if club.outcross_before(floor) is some(stop) {
-    <p class="hint outcross-used">"The club's one outcross was used in {year_at(stop)}."</p>
-  }
-  if floor < book.floor {
-    decided = club.decided_at(floor)
-    if decided.amendment is some(amendment) {
-      <Rider amendment={amendment} floor={floor}/>
-    }
-    if decided.farm_sire(floor) is some(sire) { <SireRider sire={sire}/> }
-    <p class="hint">"This is history now, and can't be amended."</p>
-    <button class="brass" on.click={elevator.visit(book.floor)}>
-      "Return to {year_at(book.floor)}"
-    </button>
-  } else if floor < top_floor {
-    if state.pending.amendment is some(amendment) {
-      <Rider amendment={amendment} floor={floor}>
-        <button class="link" on.click={propose(none)}>"Withdraw"</button>
-      </Rider>
-    }
-    if state.pending.farm_sire(floor) is some(sire) {
-      <SireRider sire={sire}>
-        <button class="link" aria-label="Withdraw {name_of(sire)}" on.click={withdraw_sire()}>
-          "Withdraw"
-        </button>
-      </SireRider>
-    }
-    <div class="onward">
-      <button on.click={@is_amending = true}>
-        <Icon name={icons.pen_line}/>
-        if state.pending.amendment is none { "Amend a clause" } else { "Amend instead" }
-      </button>
-      if book.may_outcross() {
-        <button id="outcross" on.click={@is_outcrossing = true}>
-          <Icon name={icons.tractor}/>
-          if state.pending.farm_sire_entry is none { "Outcross" } else { "Change the sire" }
-        </button>
-      }
-      <button class="brass" on.click={elevator.ascend(club.after_ride(state.pending))}>
-        <Icon name={icons.arrow_big_up}/>
-        "Ride up to {year_at(floor + 1)}"
-      </button>
-    </div>
-  } else {
-    <p class="hint">"This is the top floor. The standard is out of your hands."</p>
-    <button class="brass" on.click={on.finish()}>"See how the century turned out"</button>
-  }
-  if @is_amending {
-    <Committee
-      standard={book.standard()}
-      on.close={@is_amending = false}
-      on.carry={
-        propose(value)
-        @is_amending = false
-      }
-    />
-  }
-  if @is_outcrossing
-      and floor == book.floor
-      and book.may_outcross()
-      and in_force_after(book.standard(), state.pending.amendment) is some(coming) {
-    <Farmyard
-      seed={club.seed}
-      show={book.at(floor)}
-      standard={coming}
-      chosen={state.pending.farm_sire_entry}
-      on.close={@is_outcrossing = false}
-      on.choose={
-        choose_sire(value)
-        @is_outcrossing = false
-      }
-    />
-  }
-}
-
 // An amendment, in red ink at the foot of the standard.
-view Rider(amendment: Amendment, floor: Floor, children: view()) {
+pub view AmendmentRider(amendment: Amendment, floor: Floor, children: view()) {
   <div class="rider">
     <p class="eyebrow">"Amendment, in force from {year_at(floor) + years_per_generation}"</p>
     <p class="wording">{amendment_wording(amendment)}</p>
@@ -118,10 +18,30 @@ view Rider(amendment: Amendment, floor: Floor, children: view()) {
   </div>
 }
 
+// The amendment that the next ride will bring into force, if there is one.
+pub view PendingAmendment(club: Club, floor: Floor) {
+  if state.pending.amendment is some(amendment) {
+    <AmendmentRider amendment={amendment} floor={floor}>
+      <button class="link" on.click={propose(club, none)}>"Withdraw"</button>
+    </AmendmentRider>
+  }
+}
+
+pub view AmendButton(on.open) {
+  <button on.click={on.open()}>
+    <Icon name={icons.pen_line}/>
+    if state.pending.amendment is none { "Amend a clause" } else { "Amend instead" }
+  </button>
+}
+
+fn propose(club: Club, amendment: Amendment?) {
+  if not state.propose(club, amendment) { state.say_overtaken("nothing was amended") }
+}
+
 // The vet comes first, having waited twenty years to be asked.
 const amending_topics: List<Topic> = [:health, :head, :body, :legs, :finish]
 
-view Committee(standard: Standard, on.close, on.carry: Amendment) {
+pub view Committee(club: Club, standard: Standard, on.close) {
   // With no clause chosen, the new phrase is added to the others.
   var clause: Phrase? = standard.clauses[0]
   var phrase: Phrase? = none
@@ -137,6 +57,11 @@ view Committee(standard: Standard, on.close, on.carry: Amendment) {
   fn choose_phrase(chosen: Phrase?) {
     @phrase = chosen
     @is_striking = chosen is none
+  }
+
+  fn carry(amendment: Amendment) {
+    propose(club, amendment)
+    on.close()
   }
 
   <dialog.Dialog class="committee light" aria-labelledby="committee" on.close={on.close()}>
@@ -184,7 +109,7 @@ view Committee(standard: Standard, on.close, on.carry: Amendment) {
       <button
         class="primary"
         disabled={@motion is none}
-        on.click={if @motion is some(motion) { on.carry(motion) }}
+        on.click={if @motion is some(motion) { carry(motion) }}
       >
         "Carry the motion"
       </button>

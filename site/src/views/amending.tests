@@ -1,5 +1,5 @@
 import test_tabs { BrowserTab, css, open_tab }
-import ../rules/helpers { classic, club_of, trace_of_the_farm }
+import ../rules/helpers { classic, club_of }
 import ../visits { carry, clauses, current_year, open_club, record_of, ride_to, save_elsewhere }
 
 with test_tabs
@@ -21,19 +21,6 @@ test "an amendment waits for the next show, and leaves this year's dogs and mark
   expect tab.count(css(".rider")) == 1 and tab.count(css(".onward, .rider button")) == 0
   tab.click("Return to 1965")
   expect current_year(tab) == "1965" and tab.count(css(".onward")) == 1
-}
-
-test "a past floor has its amendment, then its outcross, and only the way back" {
-  tab = open_club(trace_of_the_farm())
-  tab.click("1945")
-  expect tab.texts(css(".scorecard .rider p, .scorecard .rider + .hint")) == [
-    "Amendment, in force from 1947",
-    "For “a sturdy build”, read “a rich color”.",
-    "Sire of twelve puppies in 1947",
-    "Outcross to Flint III, a farm dog.",
-    "This is history now, and can't be amended.",
-  ]
-  expect tab.texts(css(".scorecard button")) == ["Return to 1965"]
 }
 
 test "a second amendment at one stop takes the place of the first" {

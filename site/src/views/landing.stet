@@ -9,9 +9,9 @@ import ../rules/dogs { Entry }
 import ../rules/studbook { Studbook }
 import ../sharing
 import ../state
-import ./amending { Onward }
 import ./gallery { Gallery }
 import ./news { News }
+import ./onward { Onward }
 import ./records { Records }
 import ./ring { Ring }
 import ./scorecard { Scorecard }

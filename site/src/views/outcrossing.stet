@@ -1,7 +1,9 @@
-// The century's one outcross: the farm's four males, and the record of the one who's chosen.
+// The century's one outcross: offering the farm's males, saving the choice and withdrawing it.
+import icons { Icon }
 import widgets/dialog
 import ../art/figure { Likeness, room_for }
-import ../rules/calendar { year_of }
+import ../rules/calendar { Floor, year_of }
+import ../rules/club { Club }
 import ../rules/dogs { Dog, DogId, Entry }
 import ../rules/farm { Farm }
 import ../rules/generations { Generation }
@@ -9,21 +11,73 @@ import ../rules/health { examine }
 import ../rules/names { name_of }
 import ../rules/phrases { full_marks, mark, marks_text }
 import ../rules/standard { Standard }
+import ../rules/studbook { Studbook, in_force_after }
+import ../state
 import ./dog_labels { standing }
 import ./vet { Notes }
 import ./wordings { outcross_wording }
 
 // The outcross, at the foot of the standard.
-pub view SireRider(sire: DogId, children: view()) {
+pub view OutcrossRider(farm_sire: DogId, children: view()) {
   <div class="rider outcross">
-    <p class="eyebrow">"Sire of twelve puppies in {year_of(sire.generation + 1)}"</p>
-    <p class="wording">{outcross_wording(sire)}</p>
+    <p class="eyebrow">"Sire of twelve puppies in {year_of(farm_sire.generation + 1)}"</p>
+    <p class="wording">{outcross_wording(farm_sire)}</p>
     children()
   </div>
 }
 
+// The farm dog who'll sire puppies on the next ride, if one has been chosen.
+pub view PendingOutcross(club: Club, floor: Floor) {
+  fn withdraw() {
+    if not state.choose_farm_sire(club, none) {
+      return state.say_overtaken("nothing was withdrawn")
+    }
+
+    Window.focus("outcross")
+  }
+
+  if state.pending.farm_sire(floor) is some(farm_sire) {
+    <OutcrossRider farm_sire={farm_sire}>
+      <button class="link" aria-label="Withdraw {name_of(farm_sire)}" on.click={withdraw()}>
+        "Withdraw"
+      </button>
+    </OutcrossRider>
+  }
+}
+
+pub view OutcrossButton(on.open) {
+  <button id="outcross" on.click={on.open()}>
+    <Icon name={icons.tractor}/>
+    if state.pending.farm_sire_entry is none { "Outcross" } else { "Change the sire" }
+  </button>
+}
+
+// The dialog that the button opens, for as long as its dogs can still be chosen.
+pub view FarmOffer(club: Club, book: Studbook, floor: Floor, on.close) {
+  fn choose(entry: Entry) {
+    if not state.choose_farm_sire(club, entry) { state.say_overtaken("no farm dog was chosen") }
+    on.close()
+  }
+
+  // While it's open, another tab may ride on from this floor, or open a link in which the outcross
+  // has been used. Either sends the farm's males home.
+  if floor != book.floor or not book.may_outcross() { return }
+
+  // They're marked under the pending amendment, which always fits.
+  coming = in_force_after(book.standard(), state.pending.amendment) else return
+
+  <Farmyard
+    seed={club.seed}
+    show={book.at(floor)}
+    standard={coming}
+    chosen={state.pending.farm_sire_entry}
+    on.close={on.close()}
+    on.choose={choose(value)}
+  />
+}
+
 // `standard` is the one that's about to come into force, which may not be this show's.
-pub view Farmyard(
+view Farmyard(
   seed: u32,
   show: Generation,
   standard: Standard,
