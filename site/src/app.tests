@@ -3,10 +3,39 @@ import ./rules/club { BreedName, Club }
 import ./rules/helpers { classic, club_of, forged_clubs, welcomed }
 import ./rules/phrases { Phrase }
 import ./visits {
-  clauses, current_year, open_club, open_record, record_of, ride_to, save_elsewhere, start_over,
+  carry, clauses, current_year, open_club, open_record, record_of, ride_to, save_elsewhere,
+  start_over,
 }
 
 with test_tabs
+
+const example_link =
+  "/?breed=eyJicmVlZCI6IlNvZmEgSG91bmQiLCJzZWVkIjoxLCJzdGFuZGFyZCI6eyJjbGF1c2VzIjpbInNob3J0"
+    + "ZXJfbm9zZSIsImxldmVsX2JhY2siLCJsZWdzX2luX3Byb3BvcnRpb24iXX0sInJpZGVzIjpbe30se31dfQ"
+
+test "the example in README.md plays as it says" {
+  tab = open_tab(example_link)
+  expect tab.texts(css("h1, .ring hgroup")) == ["Sofa Hound", "Hazel VII Champion of 1965"]
+  expect clauses(tab) == ["a shorter nose", "a level back", "legs in proportion"]
+  expect tab.has_text(css(".report"), "Snores while awake")
+  expect tab.texts(css(".report .cause"))[1].contains("is 7.4 times the leg")
+  tab.set_frame_rate(10)
+  tab.click("Try the stairs")
+  wait(15s)
+  expect tab.has_text(css(".commentary"), "Gives up after 3 of 6 stairs")
+
+  carry(tab, "room to breathe", clause: "Amend a shorter nose")
+  ride_to(tab, 1985)
+  carry(tab, "a sound way of going", clause: "Amend a level back")
+  ride_to(tab, 2005)
+  ride_to(tab, 2025)
+  tab.click("See how the century turned out")
+  expect tab.texts(css(".finale h2")) == ["Back from the brink"]
+  expect tab.is_visible("In 2025, the vet passes 24 of the 24 dogs as sound.")
+  expect tab.texts(css(".finale figcaption"))[1..] == ["Jasper XVII, 2025", "Agatha XVII, 2025"]
+  plaques = tab.texts(css(".finale .plaque"))
+  expect plaques[1] == "Breathes and walks freely." and plaques[2].contains("back 17.6 times leg")
+}
 
 test "starting over asks first" {
   tab = open_club(club_of(classic, [none]))
