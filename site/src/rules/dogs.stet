@@ -63,6 +63,9 @@ pub fn foundation_stock(seed: u32) -> List<Dog> {
 
 // A stud book draws them with this, since it goes on to draw every litter from the same `rng`.
 pub fn draw_founders(edit rng: Rng) -> List<Dog> {
+  claim result.size == 24
+  claim every entry, dog in result { dog.id == DogId { generation: 0, entry } }
+
   List.filled_by(dogs_per_generation, entry => founder(entry, edit rng))
 }
 
